@@ -1,3 +1,102 @@
-// Clears mains hum and baseline wander from a racehorse's heart trace.
+// Clears mains hum and baseline wander from a racehorse's heart trace, with a cascade of
+// fixed-point biquads.
 
 pub module
+
+must only panic explicitly
+
+import hint
+import ./biquad { History, Level, Section }
+import ./design { Coefficients }
+
+// The rate that the supplied filters are designed for.
+pub const sample_rate_hz = 500
+
+// Inside the cascade a sample has 12 bits below one count, which keep rounding out of sight. The 4
+// that are left above full scale let it overshoot without saturating a section.
+const fraction_bits = 12
+const one_count = 1 << fraction_bits
+
+pub table Mains | hz: Int {
+  hz50          | 50
+  hz60          | 60
+}
+
+const drift_cutoff_hz = 0.5
+const notch_width_hz = 4.0
+
+fn design_for(mains: Mains) -> [Coefficients; 4] {
+  rate = F64(sample_rate_hz)
+  hum = F64(mains.hz)
+  [
+    design.high_pass(drift_cutoff_hz, rate),
+    design.notch(hum, notch_width_hz, rate),
+    design.notch(2.0 * hum, notch_width_hz, rate),
+    design.notch(3.0 * hum, notch_width_hz, rate),
+  ] catch e {
+    panic("the supplied filters can't be designed: {e}")
+  }
+}
+
+const taps_for_50_hz = design_for(:hz50)
+const taps_for_60_hz = design_for(:hz60)
+
+// The supplied filter for a stable with this mains: a high-pass section for the drift, and then
+// notches at the hum's first three harmonics.
+pub fn for_mains(mains: Mains) -> Cascade<4> {
+  Cascade.new(match mains {
+    :hz50 => taps_for_50_hz
+    :hz60 => taps_for_60_hz
+  })
+}
+
+// A filter of n sections, for one trace. It's a plain value, with nothing on the heap.
+pub type Cascade<n> {
+  pub readonly taps: [Coefficients; n],
+  inputs: History,
+  sections: [Section; n],
+}
+
+// `is_clipped` says that this sample, or a section on its way, went beyond its range.
+pub data Output { sample: i16, is_clipped: Bool }
+
+// A cascade of your own sections, which run in the order given.
+pub fn Cascade.new<n>(taps: [Coefficients; n]) -> Cascade<n> {
+  Cascade { taps, inputs: History {}, sections: [Section {}; n] }
+}
+
+// Filters the next chunk of the trace in place. Returns how many of its samples were clipped.
+pub fn Cascade.process<n>(edit self, edit samples: [i16]) -> Size {
+  var clipped: Size = 0
+  for edit sample in samples {
+    output = @step(sample)
+    sample = output.sample
+    clipped += Int(output.is_clipped)
+  }
+
+  clipped
+}
+
+// Filters the next sample of the trace.
+pub inline fn Cascade.step<n>(edit self, sample: i16) -> Output {
+  var level: Level = Int(sample) * one_count, inputs = @inputs, is_saturated = false
+  @inputs = inputs.after(level)
+  for k in 0..n {
+    outputs = @sections[k].outputs
+    if @sections[k].step(@taps[k], level, inputs) { is_saturated = true }
+    level = @sections[k].outputs.last
+    inputs = outputs
+  }
+
+  output = to_output(level)
+  Output { ..output, is_clipped: output.is_clipped or is_saturated }
+}
+
+// Rounds a level to the nearest count, and clips it to 16 bits.
+inline fn to_output(level: Level) -> Output {
+  counts = (level + one_count / 2) >> fraction_bits
+  if i16.of(counts) is some(sample) { return Output { sample, is_clipped: false } }
+
+  hint.cold_path()
+  Output { sample: if counts < 0 { i16.min_value() } else { i16.max_value() }, is_clipped: true }
+}

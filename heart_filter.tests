@@ -1,0 +1,60 @@
+import ./biquad { unity }
+import ./plain
+
+// A trace is drawn as runs of one value, so that a short input has steps, overloads and silences.
+data Run { sample: i16, length: u8 }
+type Runs = List<Run> where it.size <= 24
+
+fn trace_of(runs: [Run]) -> List<i16> { runs.flat_map(run => List.filled(run.length, run.sample)) }
+
+fn filtered<n>(filter: Cascade<n>, samples: [i16]) -> plain.Filtered {
+  var cascade = copy filter, output = copy samples
+  clipped = cascade.process(edit output)
+  plain.Filtered { samples: output, clipped }
+}
+
+fn gain(b0: design.Feedforward) -> Coefficients { Coefficients { b0, b1: 0, b2: 0, a1: 0, a2: 0 } }
+
+test "the supplied filters agree with the plain version" (mains: Mains, runs: Runs) {
+  filter = for_mains(mains)
+  expect filtered(filter, trace_of(runs)) == plain.filter(filter.taps, trace_of(runs))
+}
+
+test "any sections agree with the plain version" (taps: [Coefficients; 3], runs: Runs) {
+  expect filtered(Cascade.new(taps), trace_of(runs)) == plain.filter(taps, trace_of(runs))
+}
+
+test "chunks of any size give the output of the whole" (mains: Mains, runs: Runs, sizes: List<u8>) {
+  var samples = trace_of(runs), filter = for_mains(mains), at = 0, clipped = 0
+  for size in sizes {
+    end = min(at + size, samples.size)
+    clipped += filter.process(edit samples[at..end])
+    at = end
+  }
+
+  clipped += filter.process(edit samples[at..])
+  expect plain.Filtered { samples, clipped } == filtered(for_mains(mains), trace_of(runs))
+}
+
+test "a swing from rail to rail clips on the side that it went to" {
+  (from, to) = each((i16(-32768), i16(32767)), (i16(32767), i16(-32768)))
+  var filter = for_mains(each(Mains.all)), lead_in = List.filled(3000, from)
+  _ = filter.process(edit lead_in)  // The notches ring at this first step, and may clip too.
+
+  held = List.filled(50, to)
+  expect filtered(filter, held) == plain.Filtered { samples: held, clipped: 50 }
+}
+
+test "full scale passes unclipped, and one count more doesn't" {
+  ends: List<i16> = [32767, -32768]
+  expect filtered(Cascade.new([gain(unity)]), ends) == plain.Filtered { samples: ends, clipped: 0 }
+
+  louder = Cascade.new([gain(unity + unity / 32768)])
+  expect filtered(louder, ends) == plain.Filtered { samples: ends, clipped: 2 }
+}
+
+test "a section that saturates is reported, even if the output is in range" {
+  (up, down) = (gain(4 * unity), gain(unity / 64))
+  output = filtered(Cascade.new([up, up, up, down]), [100, 30000, -30000])
+  expect output == plain.Filtered { samples: [100, 8192, -8192], clipped: 2 }
+}

@@ -1,0 +1,43 @@
+// The cascade written the slow and obvious way, from README.md. It calls none of the real code.
+import ./design { Coefficients }
+
+pub data Filtered { samples: List<i16>, clipped: Int }
+
+const scale: i128 = 268_435_456  // 2^28
+
+// Both lists have two zeros in front, for the time before the trace began.
+data Stage { inputs: List<i128> = [0, 0], outputs: List<i128> = [0, 0], error: i128 = 0 }
+
+fn back(levels: [i128], steps: Int) -> i128 { levels[levels.size - steps] }
+
+fn divide_down(a: i128, b: i128) -> i128 {
+  if a % b < 0 { a / b - 1 } else { a / b }
+}
+
+pub fn filter(cascade: [Coefficients], samples: [i16]) -> Filtered {
+  var stages = List.filled(cascade.size, Stage {}), filtered = Filtered { samples: [], clipped: 0 }
+  for sample in samples {
+    var level = i128(sample) * 4096, is_clipped = false
+    for k, taps in cascade {
+      edit stage = stages[k]
+      sum = taps.b0 * level
+        + taps.b1 * back(stage.inputs, 1)
+        + taps.b2 * back(stage.inputs, 2)
+        - taps.a1 * back(stage.outputs, 1)
+        - taps.a2 * back(stage.outputs, 2)
+        + stage.error
+      rounded = divide_down(sum, scale)
+      stage.error = sum - rounded * scale
+      stage.inputs.push(level)
+      level = min(max(rounded, -2_147_483_648), 2_147_483_647)
+      stage.outputs.push(level)
+      if level != rounded { is_clipped = true }
+    }
+
+    counts = divide_down(level + 2048, 4096)
+    filtered.samples.push(i16(min(max(counts, -32768), 32767)))
+    if is_clipped or counts < -32768 or counts > 32767 { filtered.clipped += 1 }
+  }
+
+  filtered
+}
