@@ -9,7 +9,7 @@
 ## Rules that must always hold
 1. How I cut a trace into chunks never changes what comes out.
 2. An overload clips. It never wraps round to the other sign, and never stops the monitor.
-3. With the supplied filters, every sample that isn't clipped is within 0.75 of a count of what the
+3. With the supplied filters, every sample that isn't clipped is within 0.6 of a count of what the
    same filters give in floating point.
 4. When the signal stops, the supplied filters come to rest at exactly zero, and stay there until
    it starts again.

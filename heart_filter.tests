@@ -1,5 +1,7 @@
+import random
 import ./biquad { unity }
 import ./plain
+import ./reference/floating
 
 // A trace is drawn as runs of one value, so that a short input has steps, overloads and silences.
 data Run { sample: i16, length: u8 }
@@ -57,4 +59,34 @@ test "a section that saturates is reported, even if the output is in range" {
   (up, down) = (gain(4 * unity), gain(unity / 64))
   output = filtered(Cascade.new([up, up, up, down]), [100, 30000, -30000])
   expect output == plain.Filtered { samples: [100, 8192, -8192], clipped: 2 }
+}
+
+// The furthest that any output is from the floating-point version's, once that's clipped too.
+fn worst_error(mains: Mains, samples: [i16]) -> F64 {
+  var filter = for_mains(mains), reference = floating.Cascade.new(filter.taps), worst = 0.0
+  for sample in samples {
+    exact = reference.step(F64(sample)).clamp(-32768.0, 32767.0)
+    worst = max(worst, (F64(filter.step(sample).sample) - exact).abs())
+  }
+
+  worst
+}
+
+test "output is within tolerance, even straight after an overload" (mains: Mains, runs: Runs) {
+  expect worst_error(mains, trace_of(runs)) <= floating.tolerance
+}
+
+test "noise of any size is within tolerance" {
+  var rng = random.new(1)
+  peak = each(1, 100, 32767)
+  noise = List.filled_by(20_000, _ => i16(rng.below(2 * peak + 1) - peak))
+  expect worst_error(each(Mains.all), noise) <= floating.tolerance
+}
+
+test "the input that drives a section hardest doesn't saturate it" {
+  mains = each(Mains.all)
+  var reference = floating.Cascade.new(for_mains(mains).taps[..each(1..=4)])
+  response = List.filled_by(3000, i => reference.step(if i == 0 { 1.0 } else { 0.0 }))
+  hardest = response.reversed().map(h => if h < 0.0 { i16(-32768) } else { i16(32767) })
+  expect worst_error(mains, hardest + List.filled(1000, i16(0))) <= floating.tolerance
 }
