@@ -17,6 +17,14 @@ pub const sample_rate_hz = 500
 const fraction_bits = 12
 const one_count = 1 << fraction_bits
 
+// A silent cascade is cleared once every section has stayed within 1/16 of a count for 500 samples.
+// The level has to be above any oscillation that rounding can keep up, or it might never be
+// reached. The wait has to be long, because a slow swing is small too while it's crossing zero.
+const negligible_level = one_count / 16
+const samples_before_clearing = 500
+
+type QuietSamples = Int where 0 <= it < samples_before_clearing
+
 pub table Mains | hz: Int {
   hz50          | 50
   hz60          | 60
@@ -55,14 +63,22 @@ pub type Cascade<n> {
   pub readonly taps: [Coefficients; n],
   inputs: History,
   sections: [Section; n],
-}
+  quiet_samples: QuietSamples,
+} where n > 0
 
 // `is_clipped` says that this sample, or a section on its way, went beyond its range.
 pub data Output { sample: i16, is_clipped: Bool }
 
 // A cascade of your own sections, which run in the order given.
 pub fn Cascade.new<n>(taps: [Coefficients; n]) -> Cascade<n> {
-  Cascade { taps, inputs: History {}, sections: [Section {}; n] }
+  require n > 0
+
+  Cascade { taps, inputs: History {}, sections: [Section {}; n], quiet_samples: 0 }
+}
+
+// Whether nothing is left ringing, so that the output is zero until the input changes.
+pub fn Cascade.is_at_rest<n>(self) -> Bool {
+  @is_silent() and @sections.all(section => section == Section {})
 }
 
 // Filters the next chunk of the trace in place. Returns how many of its samples were clipped.
@@ -88,9 +104,32 @@ pub inline fn Cascade.step<n>(edit self, sample: i16) -> Output {
     inputs = outputs
   }
 
+  // A live trace is seldom this small, so it only pays for this one test.
+  if is_negligible(level) { @settle() } else { @quiet_samples = 0 }
+
   output = to_output(level)
   Output { ..output, is_clipped: output.is_clipped or is_saturated }
 }
+
+// Error feedback can keep a tiny oscillation going forever. This is the rule that ends it.
+fn Cascade.settle<n>(edit self) {
+  if not (@is_silent() and @sections.all(section => is_negligible(section.outputs.last))) {
+    @quiet_samples = 0
+  } else if @quiet_samples + 1 < samples_before_clearing {
+    @quiet_samples += 1
+  } else {
+    @sections = [Section {}; n]
+    @quiet_samples = 0
+  }
+}
+
+// Whether the input has stopped changing, at zero or at an offset that the first section blocks.
+fn Cascade.is_silent<n>(self) -> Bool {
+  first = @taps[0]
+  @inputs.last == @inputs.before_last and (@inputs.last == 0 or first.b0 + first.b1 + first.b2 == 0)
+}
+
+fn is_negligible(level: Level) -> Bool { -negligible_level <= level <= negligible_level }
 
 // Rounds a level to the nearest count, and clips it to 16 bits.
 inline fn to_output(level: Level) -> Output {

@@ -4,10 +4,15 @@ import ./plain
 import ./reference/floating
 
 // A trace is drawn as runs of one value, so that a short input has steps, overloads and silences.
-data Run { sample: i16, length: u8 }
+type Run = brief(i16, u8) | long(i8, u8)
 type Runs = List<Run> where it.size <= 24
 
-fn trace_of(runs: [Run]) -> List<i16> { runs.flat_map(run => List.filled(run.length, run.sample)) }
+fn trace_of(runs: [Run]) -> List<i16> {
+  runs.flat_map(run => match run {
+    :brief(sample, length) => List.filled(length, sample)
+    :long(sample, length) => List.filled(16 * Int(length), i16(sample))
+  })
+}
 
 fn filtered<n>(filter: Cascade<n>, samples: [i16]) -> plain.Filtered {
   var cascade = copy filter, output = copy samples
@@ -89,4 +94,48 @@ test "the input that drives a section hardest doesn't saturate it" {
   response = List.filled_by(3000, i => reference.step(if i == 0 { 1.0 } else { 0.0 }))
   hardest = response.reversed().map(h => if h < 0.0 { i16(-32768) } else { i16(32767) })
   expect worst_error(mains, hardest + List.filled(1000, i16(0))) <= floating.tolerance
+}
+
+const ten_seconds = 10 * sample_rate_hz
+
+test "any trace is at rest ten seconds after it stops" (mains: Mains, runs: Runs, offset: i16) {
+  held = each(i16(0), offset)
+  var filter = for_mains(mains), samples = trace_of(runs) + List.filled(ten_seconds, held)
+  _ = filter.process(edit samples)
+  expect filter.is_at_rest()
+
+  var later = List.filled(1200, held)
+  _ = filter.process(edit later)
+  expect later.all(sample => sample == 0) and filter.is_at_rest()
+}
+
+test "a filter that has come to rest is as good as new" (mains: Mains, before: Runs, after: Runs) {
+  var filter = for_mains(mains), samples = trace_of(before) + List.filled(ten_seconds, i16(0))
+  _ = filter.process(edit samples)
+  expect filtered(filter, trace_of(after)) == filtered(for_mains(mains), trace_of(after))
+}
+
+test "without the clearing rule, a notch would ring on" {
+  taps = taps_for_50_hz[each(2, 3)]  // The notch at 50 Hz happens to die out by itself.
+  var section = Section {}, inputs = History {}
+  for i in 0..6 * ten_seconds {
+    level: Level = if i == 0 { 1000 * one_count } else { 0 }
+    _ = section.step(taps, level, inputs)
+    inputs = inputs.after(level)
+  }
+
+  expect section.outputs != History {} and is_negligible(section.outputs.last)
+}
+
+test "clearing stays within tolerance, whenever the signal comes back" {
+  blip = each(i16(1), i16(-7), i16(32767))
+  var samples = List<i16>()
+  for gap in 450..4500 by 163 { samples += [blip] + List.filled(gap, i16(0)) }
+  expect worst_error(each(Mains.all), samples) <= floating.tolerance
+}
+
+test "a slow rise isn't mistaken for silence" {
+  // This low-pass section takes over 500 samples to get past the negligible level.
+  slow = Coefficients { ..gain(unity / 16384), a1: unity / 16384 - unity }
+  expect filtered(Cascade.new([slow]), List.filled(20_000, i16(1))).samples.last() == 1
 }

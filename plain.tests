@@ -14,8 +14,16 @@ fn divide_down(a: i128, b: i128) -> i128 {
   if a % b < 0 { a / b - 1 } else { a / b }
 }
 
+fn is_quiet(first: Coefficients, stages: [Stage]) -> Bool {
+  input = back(stages[0].inputs, 1)
+  input == back(stages[0].inputs, 2)
+    and input * (first.b0 + first.b1 + first.b2) == 0
+    and stages.all(stage => -256 <= back(stage.outputs, 1) <= 256)
+}
+
 pub fn filter(cascade: [Coefficients], samples: [i16]) -> Filtered {
   var stages = List.filled(cascade.size, Stage {}), filtered = Filtered { samples: [], clipped: 0 }
+  var quiet = 0
   for sample in samples {
     var level = i128(sample) * 4096, is_clipped = false
     for k, taps in cascade {
@@ -32,6 +40,14 @@ pub fn filter(cascade: [Coefficients], samples: [i16]) -> Filtered {
       level = min(max(rounded, -2_147_483_648), 2_147_483_647)
       stage.outputs.push(level)
       if level != rounded { is_clipped = true }
+    }
+
+    quiet = if is_quiet(cascade[0], stages) { quiet + 1 } else { 0 }
+    if quiet == 500 {
+      quiet = 0
+      for k, edit stage in stages {
+        stage = Stage { inputs: if k == 0 { copy stage.inputs } else { [0, 0] } }
+      }
     }
 
     counts = divide_down(level + 2048, 4096)
