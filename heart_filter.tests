@@ -90,8 +90,7 @@ test "noise of any size is within tolerance" {
 
 test "the input that drives a section hardest doesn't saturate it" {
   mains = each(Mains.all)
-  var reference = floating.Cascade.new(for_mains(mains).taps[..each(1..=4)])
-  response = List.filled_by(3000, i => reference.step(if i == 0 { 1.0 } else { 0.0 }))
+  response = impulse_response(for_mains(mains).taps[..each(1..=4)])[..3000]
   hardest = response.reversed().map(h => if h < 0.0 { i16(-32768) } else { i16(32767) })
   expect worst_error(mains, hardest + List.filled(1000, i16(0))) <= floating.tolerance
 }
@@ -138,4 +137,48 @@ test "a slow rise isn't mistaken for silence" {
   // This low-pass section takes over 500 samples to get past the negligible level.
   slow = Coefficients { ..gain(unity / 16384), a1: unity / 16384 - unity }
   expect filtered(Cascade.new([slow]), List.filled(20_000, i16(1))).samples.last() == 1
+}
+
+// The tests above try some inputs. These work out the worst case over all of them, from impulse
+// responses: a linear filter's output is at most its largest input times its response's total size.
+
+// By the end of these 20 seconds, the slowest response has fallen by a factor of 10^19.
+fn impulse_response(cascade: [Coefficients]) -> List<F64> {
+  var reference = floating.Cascade.new(cascade)
+  List.filled_by(2 * ten_seconds, i => reference.step(if i == 0 { 1.0 } else { 0.0 }))
+}
+
+fn total_size(response: [F64]) -> F64 { response.sum(h => h.abs()) }
+
+// The most that rounding can move the last section's output, in levels. Each section adds the
+// change in its remainder, which is within half a level of a constant, just ahead of its own
+// feedback.
+fn worst_rounding(cascade: [Coefficients]) -> F64 {
+  var worst = 0.0
+  for k, taps in cascade {
+    var path = copy cascade[k..]
+    path[0] = Coefficients { ..taps, b0: unity, b1: -unity, b2: 0 }
+    worst += total_size(impulse_response(path)) / 2.0
+  }
+
+  worst
+}
+
+test "worst case: no input saturates a section of the supplied filters" {
+  cascade = copy for_mains(each(Mains.all)).taps[..each(1..=4)]
+  largest = 32768.0 * F64(one_count) * total_size(impulse_response(cascade))
+  expect largest + worst_rounding(cascade) < F64(biquad.highest_level)
+}
+
+test "worst case: rounding and clearing together are within tolerance" {
+  rounding = worst_rounding(for_mains(each(Mains.all)).taps)
+  expect 0.5 + (rounding + F64(negligible_level)) / F64(one_count) <= floating.tolerance
+}
+
+test "worst case: every section is negligible in time to be cleared within ten seconds" {
+  cascade = copy for_mains(each(Mains.all)).taps[..each(1..=4)]
+  tail = total_size(impulse_response(cascade)[ten_seconds - samples_before_clearing - 2..])
+
+  // An earlier sample can differ from the one that's held by twice full scale.
+  expect 65535.0 * F64(one_count) * tail + worst_rounding(cascade) < F64(negligible_level)
 }
