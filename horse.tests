@@ -1,0 +1,66 @@
+fn trace(scene: Scene, seconds: Size) -> List<i16> {
+  var horse = Horse(scene), samples = List.filled(seconds * sample_rate_hz, i16(0))
+  horse.fill(edit samples)
+  samples
+}
+
+// The last 30 seconds of 40, by when the filter has got over being switched on.
+fn cleaned(scene: Scene) -> List<i16> {
+  var samples = trace(scene, 40), filter = heart_filter.for_mains(scene.mains)
+  expect filter.process(edit samples) == 0
+  copy samples[10 * sample_rate_hz..]
+}
+
+fn heart_alone(scene: Scene) -> List<i16> {
+  copy trace(Scene { ..scene, hum: 0, drift: 0, noise: 0 }, 40)[10 * sample_rate_hz..]
+}
+
+// The position of the deepest sample in each dip below -1 mV.
+fn s_waves(samples: [i16]) -> List<Int> {
+  var found = List<Int>()
+  for at in 25..samples.size - 25 {
+    if samples[at] < -1000 and samples[at - 25..at + 25].find_min_by(x => x) == 25 {
+      found.push(at)
+    }
+  }
+
+  found
+}
+
+fn largest_difference(a: [i16], b: [i16]) -> Int {
+  var largest = 0
+  for at, sample in a { largest = max(largest, (Int(sample) - Int(b[at])).abs()) }
+  largest
+}
+
+test "the heart beats at the rate that was asked for" {
+  beats_per_minute = each(20, 36, 120, 250)
+  beats = s_waves(heart_alone(Scene { beats_per_minute })).size
+  expect (2 * beats - beats_per_minute).abs() <= 2
+}
+
+test "a scene always gives the same trace" (scene: Scene) {
+  expect trace(scene, 1) == trace(scene, 1)
+}
+
+test "500 microvolts of hum leave at most 12" {
+  quiet = Scene { mains: each(Mains.all), hum: 0 }
+  expect largest_difference(cleaned(Scene { ..quiet, hum: 500 }), cleaned(quiet)) <= 12
+}
+
+test "1,500 microvolts of drift leave at most 40" {
+  still = Scene { mains: each(Mains.all), drift: 0 }
+  expect largest_difference(cleaned(Scene { ..still, drift: 1500 }), cleaned(still)) <= 40
+}
+
+test "every beat comes through, on time and at its size, from rest to a gallop" {
+  scene = Scene { beats_per_minute: each(28, 36, 120, 240), mains: each(Mains.all) }
+  (heart, output) = (heart_alone(scene), cleaned(scene))
+  (beats, found) = (s_waves(heart), s_waves(output))
+  expect found.size == beats.size
+
+  for i, at in beats {
+    expect (found[i] - at).abs() <= 2
+    expect 0.85 < F64(output[found[i]]) / F64(heart[at]) < 1.1
+  }
+}
