@@ -46,6 +46,23 @@ pub data Section { outputs: History = History {}, remainder: Remainder = 0 }
 // The output is rounded down, and the remainder is added to the next sum. That leaves the rounding
 // error with no steady part, which a high-pass section would amplify some 25,000 times.
 pub inline fn Section.step(edit self, taps: Coefficients, input: Level, inputs: History) -> Bool {
+  spec past = old @outputs
+  spec exact = taps.b0 * input
+    + taps.b1 * inputs.last
+    + taps.b2 * inputs.before_last
+    - taps.a1 * past.last
+    - taps.a2 * past.before_last
+    + old @remainder
+
+  // Nothing is lost to rounding, and an overload stops at the rail on its own side.
+  claim result == not (lowest_level * unity <= exact < (highest_level + 1) * unity)
+  claim if not result { @outputs.last * unity + @remainder == exact }
+  claim if result {
+    @outputs.last == if exact < 0 { lowest_level } else { highest_level }
+  }
+
+  claim @outputs.before_last == past.last
+
   // The terms that are known soonest come first, so that the processor needn't wait for them.
   sum = taps.b2 * inputs.before_last
     + taps.b1 * inputs.last

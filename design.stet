@@ -59,12 +59,16 @@ fn half_angle(hz: F64, sample_rate_hz: F64) -> F64 {
   pi * (hz / sample_rate_hz)
 }
 
-fn to_fixed(value: F64) -> Int {
+type Fixed = Int where -2 * unity <= it <= 2 * unity
+
+fn to_fixed(value: F64) -> Fixed {
   (value * F64(unity)).round().to_int(-2 * unity, 2 * unity)
     else panic("no coefficient of these designs is beyond 2")
 }
 
-fn with_margin(b0: Int, b1: Int, b2: Int, a1: Int, a2: Int) -> Coefficients {
+fn with_margin(b0: Fixed, b1: Feedforward, b2: Fixed, a1: Fixed, a2: Int) -> Coefficients {
+  require -5 * unity <= a2 <= 3 * unity
+
   if min(unity - a2, unity + a2 - a1.abs()) < least_margin { fail Problem.too_fine }
   Coefficients { b0, b1, b2, a1, a2 }
 }

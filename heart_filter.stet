@@ -83,6 +83,10 @@ pub fn Cascade.is_at_rest<n>(self) -> Bool {
 
 // Filters the next chunk of the trace in place. Returns how many of its samples were clipped.
 pub fn Cascade.process<n>(edit self, edit samples: [i16]) -> Size {
+  claim never allocates
+  claim never panics
+  claim terminates
+
   var clipped: Size = 0
   for edit sample in samples {
     output = @step(sample)
@@ -95,6 +99,14 @@ pub fn Cascade.process<n>(edit self, edit samples: [i16]) -> Size {
 
 // Filters the next sample of the trace.
 pub inline fn Cascade.step<n>(edit self, sample: i16) -> Output {
+  claim never allocates
+  claim never panics
+
+  // A filter at rest stays there until its input changes.
+  claim if (old self).is_at_rest() and Int(sample) * one_count == old @inputs.last {
+    @is_at_rest() and @inputs == old @inputs and result == Output { sample: 0, is_clipped: false }
+  }
+
   var level: Level = Int(sample) * one_count, inputs = @inputs, is_saturated = false
   @inputs = inputs.after(level)
   for k in 0..n {
@@ -133,6 +145,13 @@ fn is_negligible(level: Level) -> Bool { -negligible_level <= level <= negligibl
 
 // Rounds a level to the nearest count, and clips it to 16 bits.
 inline fn to_output(level: Level) -> Output {
+  claim result.is_clipped == not (-32768 * 4096 - 2048 <= level < 32767 * 4096 + 2048)
+  claim if result.is_clipped {
+    result.sample == if level < 0 { -32768 } else { 32767 }
+  } else {
+    (Int(result.sample) * 4096 - level).abs() <= 2048
+  }
+
   counts = (level + one_count / 2) >> fraction_bits
   if i16.of(counts) is some(sample) { return Output { sample, is_clipped: false } }
 
