@@ -87,8 +87,17 @@ pub fn Cascade.process<n>(edit self, edit samples: [i16]) -> Size {
   claim never panics
   claim terminates
 
+  // A chunk gives just what its samples would one at a time.
+  spec start = old self
+  spec input = old samples
+  claim identical(self, start.after(input))
+  claim every i in 0..input.size { samples[i] == start.output_at(input, i).sample }
+
   var clipped: Size = 0
-  for edit sample in samples {
+  for at, edit sample in samples {
+    invariant identical(self, start.after(input[..at]))
+    invariant every i in 0..at { samples[i] == start.output_at(input, i).sample }
+
     output = @step(sample)
     sample = output.sample
     clipped += Int(output.is_clipped)
@@ -101,6 +110,8 @@ pub fn Cascade.process<n>(edit self, edit samples: [i16]) -> Size {
 pub inline fn Cascade.step<n>(edit self, sample: i16) -> Output {
   claim never allocates
   claim never panics
+
+  claim result.sample == to_output(@sections[n - 1].outputs.last).sample
 
   // A filter at rest stays there until its input changes.
   claim if (old self).is_at_rest() and Int(sample) * one_count == old @inputs.last {
@@ -157,4 +168,24 @@ inline fn to_output(level: Level) -> Output {
 
   hint.cold_path()
   Output { sample: if counts < 0 { i16.min_value() } else { i16.max_value() }, is_clipped: true }
+}
+
+// `step` as a function of values, since a claim can't make a call that edits.
+fn Cascade.stepped<n>(self, sample: i16) -> (Cascade<n>, Output) {
+  var next = self
+  output = next.step(sample)
+  (next, output)
+}
+
+// The filter once it has been given these samples, one at a time.
+pub spec fn Cascade.after<n>(self, samples: [i16]) -> Cascade<n> {
+  last = samples.last() else return self
+  @after(samples[..samples.size - 1]).stepped(last).0
+}
+
+// What it gives for the sample at position i.
+pub spec fn Cascade.output_at<n>(self, samples: [i16], i: Int) -> Output {
+  require 0 <= i < samples.size
+
+  @after(samples[..i]).stepped(samples[i]).1
 }
