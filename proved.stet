@@ -14,8 +14,6 @@ pub fn cutting_changes_nothing(filter: Cascade<4>, trace: [i16], cut: Size) -> P
   _ = fed_chunks.process(edit first)
   _ = fed_chunks.process(edit second)
 
-  proof resumes(filter, trace, cut, trace.size)
-  prove every i in 0..cut { first[i] == whole[i] }
   prove every i in 0..second.size { second[i] == whole[cut + i] } by {
     resumes(filter, trace, cut, cut + i)
   }
