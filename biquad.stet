@@ -3,8 +3,6 @@
 
 must not panic
 
-import hint
-
 // A coefficient is a whole number of steps of 2^-28.
 pub const coefficient_bits = 28
 pub const unity = 1 << coefficient_bits
@@ -81,7 +79,6 @@ pub inline fn Section.step(edit self, taps: Coefficients, input: Level, inputs: 
     return false
   }
 
-  hint.cold_path()
   @outputs = @outputs.after(if output < 0 { lowest_level } else { highest_level })
   true
 }

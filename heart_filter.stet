@@ -5,7 +5,6 @@ pub module
 
 must only panic explicitly
 
-import hint
 import ./biquad { History, Level, Section }
 import ./design { Coefficients }
 
@@ -165,7 +164,6 @@ inline fn to_output(level: Level) -> Output {
   counts = (level + one_count / 2) >> fraction_bits
   if i16.of(counts) is some(sample) { return Output { sample, is_clipped: false } }
 
-  hint.cold_path()
   Output { sample: if counts < 0 { i16.min_value() } else { i16.max_value() }, is_clipped: true }
 }
 
