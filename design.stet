@@ -23,8 +23,8 @@ Problem is Shown {
 }
 
 // How many coefficient steps a design has to be from instability. Rounding moves it by up to one,
-// so any nearer, a frequency could be out by more than 1%, or a width by more than 2%.
-const least_margin = 50
+// so any nearer, a frequency could be out by more than 2%, or a width by more than 4%.
+const least_margin = 25
 
 // A Butterworth high-pass section, which is 3 dB down at `cutoff_hz`.
 pub fn high_pass(cutoff_hz: F64, sample_rate_hz: F64) -> Coefficients fails Problem {

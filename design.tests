@@ -41,6 +41,10 @@ test "a sample rate that isn't a positive number is refused" {
   expect high_pass(0.5, each(0.0, -500.0, F64.infinity(), 0.0 / 0.0)) fails :out_of_band
 }
 
+test "the diagnostic cutoff of 0.05 Hz can be had at 1,000 samples a second" {
+  expect (gain_at(high_pass(0.05, 1000.0), 0.05, 1000.0) - 0.7071).abs() < 0.02
+}
+
 test "a design that rounding would spoil is refused" {
   expect high_pass(0.05, 8000.0) fails :too_fine
   expect high_pass(249.999999, 500.0) fails :too_fine
