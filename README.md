@@ -1,3 +1,84 @@
 # heart_filter
 A fixed-point biquad cascade that clears mains hum and baseline wander from a racehorse's heart
-trace.
+trace, and comes to rest when the signal stops. Filtering uses only integers and allocates nothing.
+A day of trace, 43.2 million samples, takes about half a second on one core.
+
+Add it to your program with `stet add DIR stable/heart_filter`, where DIR is this folder.
+
+```stet
+import stable/heart_filter
+import stable/heart_filter/horse { Horse }
+
+fn main() {
+  var racehorse = Horse.new(), filter = heart_filter.for_mains(:hz50)
+  var chunk = [i16(0); 250]
+  for _ in 0..20 {
+    racehorse.fill(edit chunk)  // Or read 16-bit samples from your monitor, at 500 a second.
+    clipped = filter.process(edit chunk)
+    if clipped > 0 { Log.line("{clipped} samples were clipped") }
+    for sample in chunk { Console.print("{sample}") }
+  }
+}
+```
+
+| Call | What it does |
+|-|-|
+| `for_mains(:hz50)` or `:hz60` | Makes a supplied filter. Use one for each trace. |
+| `filter.process(edit samples)` | Filters a chunk of any size in place, and returns how many samples were clipped. |
+| `filter.step(sample)` | Filters one sample, and returns its `sample` and `is_clipped`. |
+| `filter.is_at_rest()` | Says whether nothing is left ringing. If so, the output is zero until the input changes. |
+| `Cascade.new(taps)` | Makes a filter from an array of your own sections. |
+| `design.high_pass(cutoff_hz, sample_rate_hz)`, `design.notch(center_hz, width_hz, sample_rate_hz)` | Design a section, or fail if it can't be made accurately. |
+| `Horse.new(scene)`, then `fill` or `read` | Simulates a horse, with the heart rate, hum, drift and noise of a `horse.Scene`. |
+
+The demo draws a trace before and after filtering: `stet build demo/main.stet -o tmp/demo && tmp/demo`.
+To time a day on your machine, build and run test/day.stet in the same way.
+
+## The supplied filters
+They're for 500 samples a second. A 0.5 Hz Butterworth high-pass section takes out the drift. Then
+three notches, each 4 Hz wide, take out the mains frequency and its second and third harmonics.
+
+- **Tolerance.** Every unclipped sample is within **0.6 of a count** of what the same coefficients
+  give in 64-bit floating point. That holds even straight after an overload, since only the final
+  output clips: no 16-bit input can saturate one of these sections.
+- **Rest.** Within **10 seconds** of the input going to zero, or sticking at any other value, the
+  output and all of the sections' state are exactly zero.
+
+Your own sections clip and chunk in the same way, but the tolerance and the time to rest depend on
+their design. A cutoff of 0.5 Hz is a monitor's, and bends the slow parts of a resting horse's
+beat. To measure those, use `design.high_pass(0.05, 500.0)`, which lets more drift through.
+
+## The arithmetic
+A sample is multiplied by 4096, to make a 32-bit *level*. Coefficients have 28 fraction bits. Each
+section adds its five products and its last rounding error in 64 bits, rounds down to a level, keeps
+the new error, and saturates. The last level is rounded to the nearest count, with halves going up,
+and clipped to 16 bits. A sample counts as clipped if that or any saturation changed it.
+
+Error feedback can leave an oscillation of a few thousandths of a count. So the sections are cleared
+once the input has been silent, and each of their outputs within 256 levels (1/16 of a count) of
+zero, for 500 samples in a row. Silent means unchanged, and either zero or an offset that the first
+section blocks.
+
+## What's proved
+These hold for any four sections, as in the supplied filters. Other lengths are only tested.
+- Wherever a trace is cut, the chunks give exactly the samples that the whole does, and leave the
+  same filter. So does feeding it a sample at a time.
+- Nothing wraps. A section's output and rounding error add up to its exact sum, or else its output
+  is the rail on the sum's own side. The final sample is the nearest count to the last section's
+  output, or the rail on its side.
+- Filtering never panics, always finishes and allocates nothing.
+- A filter that's at rest stays so, and gives zeros, until its input changes.
+
+## What's only tested
+- The tolerance, on generated traces, on overloads and on a whole simulated day, where the worst
+  error is 0.504. Tests also work out the worst case over all inputs from the impulse responses, in
+  floating point. That takes it that what's cleared would have stayed under 1/16 of a count.
+- Coming to rest in 10 seconds, and that no supplied section saturates, both on traces and by the
+  same kind of worst case.
+- The wiring between sections, the clearing rule and the count of clipped samples, against a plain
+  version of the arithmetic above.
+- The designs' responses. On the simulated horse, 500 µV of hum leaves at most 12, 1,500 µV of drift
+  leaves at most 40, and every beat comes through, from 28 a minute to 240.
+- The speed.
+
+An unstable section can't be made. Its type checks that, at run time where it isn't proved.
