@@ -94,6 +94,8 @@ pub fn Cascade.process<n>(edit self, edit samples: [i16]) -> Size {
 
   var clipped: Size = 0
   for at, edit sample in samples {
+    // The filter has seen just the samples before this one.
+    invariant identical(self, start.after(input[..at]))
     invariant every i in 0..at { samples[i] == start.output_at(input, i).sample }
 
     output = @step(sample)
