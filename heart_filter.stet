@@ -24,6 +24,10 @@ const samples_before_clearing = 500
 
 type QuietSamples = Int where 0 <= it < samples_before_clearing
 
+// `process` works in blocks, and gives a shorter chunk than the smallest straight to `step`.
+const block_size = 256
+const smallest_block = 12
+
 pub table Mains | hz: Int {
   hz50          | 50
   hz60          | 60
@@ -85,7 +89,38 @@ pub fn Cascade.process<n>(edit self, edit samples: [i16]) -> Size {
   claim never allocates
   claim never panics
   claim terminates
+  tested claim same as Cascade.process_singly
 
+  if samples.size < smallest_block { return @process_singly(edit samples) }
+
+  var clipped: Size = 0, at: Size = 0
+  while at < samples.size {
+    decreases samples.size - at
+
+    at += @rest_through(edit samples[at..])
+    end = min(at + block_size, samples.size)
+    clipped += @process_singly(edit samples[at..end])
+    at = end
+  }
+
+  clipped
+}
+
+// Zeroes the leading samples that would leave the filter at rest, and returns how many there are.
+fn Cascade.rest_through<n>(edit self, edit samples: [i16]) -> Size {
+  claim result <= samples.size
+
+  held = samples.first() else return 0
+  if Int(held) * one_count != @inputs.last or not @is_at_rest() { return 0 }
+
+  count = samples.find_where(sample => sample != held) else samples.size
+  samples[..count].fill(0)
+  @quiet_samples = (@quiet_samples + count) % samples_before_clearing
+  count
+}
+
+// The plain version of `process`, which also takes the samples that the faster ways can't.
+fn Cascade.process_singly<n>(edit self, edit samples: [i16]) -> Size {
   // A chunk gives just what its samples would one at a time.
   spec start = old self
   spec input = old samples

@@ -43,6 +43,33 @@ test "chunks of any size give the output of the whole" (mains: Mains, runs: Runs
   expect plain.Filtered { samples, clipped } == filtered(for_mains(mains), trace_of(runs))
 }
 
+// Feeds a trace to one filter in chunks and to another by `step`. They have to agree on everything.
+fn expect_same_as_steps<n>(fresh: Cascade<n>, trace: [i16], chunk_size: Size) {
+  var filter = copy fresh, stepped = copy fresh
+  for input in trace.chunks(chunk_size) {
+    var samples = copy input, expected = List<i16>(), clipped = 0
+    for sample in input {
+      output = stepped.step(sample)
+      expected.push(output.sample)
+      clipped += Int(output.is_clipped)
+    }
+
+    expect filter.process(edit samples) == clipped
+    expect samples == expected
+    expect filter == stepped
+  }
+}
+
+test "each chunk leaves the filter that its steps would" (mains: Mains, runs: Runs, size: u16) {
+  expect_same_as_steps(for_mains(mains), trace_of(runs), 1 + Int(size) % 1200)
+}
+
+test "a rest can start and end anywhere in a chunk" {
+  stuck = List.filled(4000, each(i16(0), i16(-300)))
+  trace = [i16(900)] + stuck + [i16(1)] + stuck + List.filled(600, i16(5))
+  expect_same_as_steps(for_mains(:hz60), trace, each(12, 250, 257, 30_000))
+}
+
 test "a swing from rail to rail clips on the side that it went to" {
   (from, to) = each((i16(-32768), i16(32767)), (i16(32767), i16(-32768)))
   var filter = for_mains(each(Mains.all)), lead_in = List.filled(3000, from)
