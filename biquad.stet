@@ -7,6 +7,11 @@ must not panic
 pub const coefficient_bits = 28
 pub const unity = 1 << coefficient_bits
 
+// Inside the cascade a sample has 12 bits below one count, which keep rounding out of sight. The 4
+// that are left above full scale let it overshoot without saturating a section.
+pub const fraction_bits = 12
+pub const one_count = 1 << fraction_bits
+
 pub const lowest_level = -(1 << 31)
 pub const highest_level = (1 << 31) - 1
 

@@ -5,16 +5,12 @@ pub module
 
 must only panic explicitly
 
-import ./biquad { History, Level, Section }
+import ./biquad { History, Level, Section, fraction_bits, one_count }
 import ./design { Coefficients }
+import ./lanes
 
 // The rate that the supplied filters are designed for.
 pub const sample_rate_hz = 500
-
-// Inside the cascade a sample has 12 bits below one count, which keep rounding out of sight. The 4
-// that are left above full scale let it overshoot without saturating a section.
-const fraction_bits = 12
-const one_count = 1 << fraction_bits
 
 // A silent cascade is cleared once every section has stayed within 1/16 of a count for 500 samples.
 // The level has to be above any oscillation that rounding can keep up, or it might never be
@@ -24,9 +20,8 @@ const samples_before_clearing = 500
 
 type QuietSamples = Int where 0 <= it < samples_before_clearing
 
-// `process` works in blocks, and gives a shorter chunk than the smallest straight to `step`.
+// `process` works in blocks. One is too short to hold a whole wait for clearing.
 const block_size = 256
-const smallest_block = 12
 
 pub table Mains | hz: Int {
   hz50          | 50
@@ -91,7 +86,7 @@ pub fn Cascade.process<n>(edit self, edit samples: [i16]) -> Size {
   claim terminates
   tested claim same as Cascade.process_singly
 
-  if samples.size < smallest_block { return @process_singly(edit samples) }
+  if samples.size < lanes.shortest_run(n) { return @process_singly(edit samples) }
 
   var clipped: Size = 0, at: Size = 0
   while at < samples.size {
@@ -99,7 +94,8 @@ pub fn Cascade.process<n>(edit self, edit samples: [i16]) -> Size {
 
     at += @rest_through(edit samples[at..])
     end = min(at + block_size, samples.size)
-    clipped += @process_singly(edit samples[at..end])
+    edit block = samples[at..end]
+    clipped += (@process_in_lanes(edit block) else @process_singly(edit block))
     at = end
   }
 
@@ -117,6 +113,31 @@ fn Cascade.rest_through<n>(edit self, edit samples: [i16]) -> Size {
   samples[..count].fill(0)
   @quiet_samples = (@quiet_samples + count) % samples_before_clearing
   count
+}
+
+// Filters a block with its sections side by side. They can't saturate or count quiet samples that
+// way, so if either may be needed, it changes nothing and returns none.
+simd fn Cascade.process_in_lanes<n>(edit self, edit samples: [i16]) -> Size? {
+  require samples.size <= block_size
+  claim if result is some(clipped) { clipped <= samples.size }
+
+  size = samples.size
+  if size < lanes.shortest_run(n) or @quiet_samples > 0 { return none }
+
+  var scratch = [i32(0); block_size]
+  edit levels = scratch[..size]
+  sections = try lanes.run(@taps, @inputs, @sections, samples, edit levels)
+
+  // If the last sample isn't quiet, any wait that began in this block has ended too.
+  if sections.all(section => is_negligible(section.outputs.last)) { return none }
+
+  @sections = sections
+  @inputs = History {
+    last: Int(samples[size - 1]) * one_count,
+    before_last: Int(samples[size - 2]) * one_count,
+  }
+
+  to_outputs(levels, edit samples)
 }
 
 // The plain version of `process`, which also takes the samples that the faster ways can't.
@@ -202,6 +223,22 @@ inline fn to_output(level: Level) -> Output {
   if i16.of(counts) is some(sample) { return Output { sample, is_clipped: false } }
 
   Output { sample: if counts < 0 { i16.min_value() } else { i16.max_value() }, is_clipped: true }
+}
+
+// `to_output` for a block, in 32 bits so that it goes eight at a time. Returns how many it clipped.
+inline fn to_outputs(levels: [i32], edit samples: [i16]) -> Size {
+  require levels.size == samples.size
+
+  var lowest: i32 = 0, highest: i32 = 0
+  for at, edit sample in samples {
+    half_counts = levels[at] >> (fraction_bits - 1)
+    counts = (half_counts + 1) >> 1
+    sample = i16(counts.clamp(-32768, 32767))
+    (lowest, highest) = (min(lowest, counts), max(highest, counts))
+  }
+
+  if -32768 <= lowest and highest <= 32767 { return 0 }
+  levels.count(level => to_output(level).is_clipped)
 }
 
 // `step` as a function of values, since a claim can't make a call that edits.

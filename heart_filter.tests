@@ -70,6 +70,39 @@ test "a rest can start and end anywhere in a chunk" {
   expect_same_as_steps(for_mains(:hz60), trace, each(12, 250, 257, 30_000))
 }
 
+test "a wait for clearing can start anywhere in a block" {
+  // A second blip either ends the wait or comes after the clearing.
+  blip = [i16(1)] + List.filled(each(400, 900), i16(0))
+  trace = noise(1, 8 * each(0..32)) + blip + blip
+  expect_same_as_steps(for_mains(:hz50), trace, 30_000)
+}
+
+fn noise(peak: Int, size: Size) -> List<i16> {
+  var rng = random.new(1)
+  List.filled_by(size, _ => i16(rng.below(2 * peak + 1) - peak))
+}
+
+test "a live trace gives what its steps do, in chunks of each size" {
+  size = each(1, 11, 12, 13, 14, 15, 16, 17, 31, 250, 255, 256, 257, 267, 268, 700)
+  expect_same_as_steps(for_mains(each(Mains.all)), noise(each(100, 32767), 1400), size)
+}
+
+test "a live trace goes through the lanes, even if it clips" {
+  var filter = for_mains(each(Mains.all))
+  for input in noise(each(3, 32767), 5000).chunks(250) {
+    var block = copy input
+    expect filter.process_in_lanes(edit block) is not none
+  }
+}
+
+test "a block is rounded and clipped as its levels are singly" (level: i32) {
+  near_rail = each(-32768 * 4096 - 2048, 32767 * 4096 + 2048) + each(-1, 0)
+  levels = [level, i32(near_rail), each(i32(2047), 2048, -2048, -2049, i32.max_value())]
+  var samples = [i16(0); 3]
+  expect to_outputs(levels, edit samples) == levels.count(one => to_output(one).is_clipped)
+  for at, sample in samples { expect sample == to_output(levels[at]).sample }
+}
+
 test "a swing from rail to rail clips on the side that it went to" {
   (from, to) = each((i16(-32768), i16(32767)), (i16(32767), i16(-32768)))
   var filter = for_mains(each(Mains.all)), lead_in = List.filled(3000, from)
@@ -109,10 +142,7 @@ test "output is within tolerance, even straight after an overload" (mains: Mains
 }
 
 test "noise of any size is within tolerance" {
-  var rng = random.new(1)
-  peak = each(1, 100, 32767)
-  noise = List.filled_by(20_000, _ => i16(rng.below(2 * peak + 1) - peak))
-  expect worst_error(each(Mains.all), noise) <= floating.tolerance
+  expect worst_error(each(Mains.all), noise(each(1, 100, 32767), 20_000)) <= floating.tolerance
 }
 
 test "the input that drives a section hardest doesn't saturate it" {

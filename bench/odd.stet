@@ -32,6 +32,8 @@ fn main() {
 
 // Prints the best of nine runs.
 fn time<n>(name: Str, fresh: Cascade<n>, trace: [i16], chunk_size: Size) {
+  require chunk_size > 0
+
   var best = 1h, clipped = 0, total = 0
   for _ in 0..9 {
     var filter = copy fresh, samples = copy trace

@@ -3,7 +3,7 @@
 import ../heart_filter { Mains }
 import ../reference/yard
 
-type Recording { mains: Mains, chunk_size: Size, hour: List<i16> }
+type Recording { mains: Mains, chunk_size: Size, hour: List<i16> } where chunk_size > 0
 
 fn main() {
   recordings = List.filled_by(10, horse => {

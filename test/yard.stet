@@ -17,6 +17,8 @@ fn main() -> u8 {
 }
 
 fn count_differences(mains: Mains, trace: [i16], chunk_size: Size) -> Int {
+  require chunk_size > 0
+
   var filter = heart_filter.for_mains(mains), stepped = heart_filter.for_mains(mains)
   var differences = 0
   for input in trace.chunks(chunk_size) {

@@ -1,0 +1,153 @@
+// Runs all of a cascade's sections at once, each in a lane of a vector.
+//
+// A section can't start on a sample until the one before it has finished with that sample. So the
+// lanes are staggered: each works `lag` samples behind the one that feeds it. Testing for
+// saturation at each step would cost a fifth of the speed, so it's only reported at the end.
+
+must not panic
+
+import ./biquad { Coefficients, History, Level, Section, coefficient_bits, one_count, unity }
+
+// Moving a level to the next lane is slow. Given three steps, it's never waited for.
+const lag = 3
+
+// The fewest samples that n sections can run on.
+pub fn shortest_run(n: Size) -> Size { lag * n }
+
+// A section's output before it's saturated, in two's complement. AVX2 can't shift a sign into 64
+// bits, so the top 28 are left as zeros.
+type Raw = u64 where it < 1 << 36
+
+inline fn raw(sum: Int) -> Raw { u64.wrap(sum) >> coefficient_bits }
+
+// This is only the output if it's in range, which `excess` tells.
+inline fn level_of(output: Raw) -> Level { Int(i32.wrap(output)) }
+
+// Bits 32 to 35 of this are zero if the output didn't need saturating.
+inline fn excess(output: Raw) -> u64 { output + (1 << 31) }
+
+// The coefficients again, as i32s, which get them the quick 32-bit multiplication.
+type Feedforward = i32 where -4 * unity <= it <= 4 * unity
+type FirstFeedback = i32 where -2 * unity < it < 2 * unity
+type SecondFeedback = i32 where -unity < it < unity
+
+// The last section is in lane 0, where its output is quickest to read, and the first in lane n - 1.
+// x1 and x2 are the last two inputs, and y1 to y3 the last three outputs.
+type Lanes<n> {
+  b0: [Feedforward; n] = [0; n],
+  b1: [Feedforward; n] = [0; n],
+  b2: [Feedforward; n] = [0; n],
+  minus_a1: [FirstFeedback; n] = [0; n],
+  minus_a2: [SecondFeedback; n] = [0; n],
+  sums: [Int; n] = [0; n],
+  x1: [Raw; n],
+  x2: [Raw; n],
+  y1: [Raw; n] = [0; n],
+  y2: [Raw; n] = [0; n],
+  y3: [Raw; n] = [0; n],
+  excesses: [u64; n] = [0; n],
+}
+
+// Puts the last section's output for each sample in `levels`, and returns the sections as they are
+// after that. If one may have saturated, it returns none, and the levels are of no use.
+pub inline fn run<n>(
+  taps: [Coefficients; n],
+  inputs: History,
+  sections: [Section; n],
+  samples: [i16],
+  edit levels: [i32],
+) -> [Section; n]? {
+  require n > 0, samples.size >= shortest_run(n), levels.size == samples.size
+
+  // A lane runs before its section has joined and after it has left, but nothing uses what it
+  // makes.
+  var lanes = Lanes.new(taps, inputs)
+  for k in 0..n - 1 {
+    lanes.join(n - 1 - k, sections[k])
+    for i in 0..lag { _ = lanes.step(samples[k * lag + i]) }
+  }
+
+  lanes.join(0, sections[n - 1])
+  delay = (n - 1) * lag
+  for at in delay..samples.size { levels[at - delay] = lanes.step(samples[at]) }
+
+  var after = [Section {}; n]
+  for k in 0..n - 1 {
+    after[k] = lanes.section(n - 1 - k)
+    for i in 0..lag { levels[samples.size - delay + k * lag + i] = lanes.step(0) }
+  }
+
+  after[n - 1] = lanes.section(0)
+  if lanes.has_saturated() { none } else { after }
+}
+
+inline fn Lanes.new<n>(taps: [Coefficients; n], inputs: History) -> Lanes<n> {
+  var lanes = Lanes { x1: [raw(inputs.last * unity); n], x2: [raw(inputs.before_last * unity); n] }
+  for lane in 0..n {
+    section = taps[n - 1 - lane]
+    lanes.b0[lane] = i32(section.b0)
+    lanes.b1[lane] = i32(section.b1)
+    lanes.b2[lane] = i32(section.b2)
+    lanes.minus_a1[lane] = i32(-section.a1)
+    lanes.minus_a2[lane] = i32(-section.a2)
+  }
+
+  lanes
+}
+
+// Starts a section in its lane. Its past inputs are there already, from the lane that feeds it.
+inline fn Lanes.join<n>(edit self, joining: Size, section: Section) {
+  last = raw(section.outputs.last * unity)
+  before_last = raw(section.outputs.before_last * unity)
+  for lane in 0..n {
+    @sums[lane] = if lane == joining { section.remainder } else { @sums[lane] }
+    @y1[lane] = if lane == joining { last } else { @y1[lane] }
+    @y2[lane] = if lane == joining { before_last } else { @y2[lane] }
+  }
+}
+
+inline fn Lanes.section<n>(self, lane: Size) -> Section {
+  require lane < n
+
+  Section {
+    outputs: History { last: level_of(@y1[lane]), before_last: level_of(@y2[lane]) },
+    remainder: @sums[lane] & (unity - 1),
+  }
+}
+
+// `Section.step` in every lane. Returns the last section's output.
+inline fn Lanes.step<n>(edit self, sample: i16) -> i32 {
+  require n > 0
+
+  input = raw(Int(sample) * one_count * unity)
+  var x0: [Raw; n] = [0; n]
+  for lane in 0..n {
+    x0[lane] = if lane == n - 1 { input } else { @y3[lane + 1] }
+  }
+
+  // The oldest output is the one to test, since nothing else is waiting for it.
+  for lane in 0..n { @excesses[lane] |= excess(@y3[lane]) }
+
+  // A step takes as long as y1 does to be multiplied, added and shifted, so that term comes last.
+  for lane in 0..n {
+    known = Int(@b2[lane]) * level_of(@x2[lane])
+      + Int(@b1[lane]) * level_of(@x1[lane])
+      + Int(@b0[lane]) * level_of(x0[lane])
+      + Int(@minus_a2[lane]) * level_of(@y2[lane])
+    @sums[lane] = (@sums[lane] & (unity - 1)) + known + Int(@minus_a1[lane]) * level_of(@y1[lane])
+  }
+
+  (@x1, @x2) = (x0, @x1)
+  (@y2, @y3) = (@y1, @y2)
+  for lane in 0..n { @y1[lane] = raw(@sums[lane]) }
+  i32(level_of(@y1[0]))
+}
+
+inline fn Lanes.has_saturated<n>(self) -> Bool {
+  var bits: u64 = 0
+  for lane in 0..n {
+    bits |= @excesses[lane] | excess(@y1[lane]) | excess(@y2[lane]) | excess(@y3[lane])
+  }
+
+  (bits >> 32) & 0xf != 0
+}
