@@ -87,6 +87,28 @@ test "a live trace gives what its steps do, in chunks of each size" {
   expect_same_as_steps(for_mains(each(Mains.all)), noise(each(100, 32767), 1400), size)
 }
 
+fn cascade_of<n>() -> Cascade<n> {
+  var taps = [gain(unity); n]
+  for k in 0..n {
+    taps[k] = if k < 4 { taps_for_50_hz[k] } else { taps_for_60_hz[k % 4] }
+  }
+
+  Cascade.new(taps)
+}
+
+test "a cascade of any length gives what its steps do" {
+  trace = noise(each(100, 32767), 700) + List.filled(5000, i16(3))
+  size = each(7, 25, 300)
+  match each(1, 2, 3, 5, 8, 9) {
+    1 => expect_same_as_steps(cascade_of<1>(), trace, size)
+    2 => expect_same_as_steps(cascade_of<2>(), trace, size)
+    3 => expect_same_as_steps(cascade_of<3>(), trace, size)
+    5 => expect_same_as_steps(cascade_of<5>(), trace, size)
+    8 => expect_same_as_steps(cascade_of<8>(), trace, size)
+    else => expect_same_as_steps(cascade_of<9>(), trace, size)
+  }
+}
+
 test "a live trace goes through the lanes, even if it clips" {
   var filter = for_mains(each(Mains.all))
   for input in noise(each(3, 32767), 5000).chunks(250) {

@@ -32,24 +32,26 @@ type FirstFeedback = i32 where -2 * unity < it < 2 * unity
 type SecondFeedback = i32 where -unity < it < unity
 
 // The last section is in lane 0, where its output is quickest to read, and the first in lane n - 1.
-// x1 and x2 are the last two inputs, and y1 to y3 the last three outputs.
-type Lanes<n> {
-  b0: [Feedforward; n] = [0; n],
-  b1: [Feedforward; n] = [0; n],
-  b2: [Feedforward; n] = [0; n],
-  minus_a1: [FirstFeedback; n] = [0; n],
-  minus_a2: [SecondFeedback; n] = [0; n],
-  sums: [Int; n] = [0; n],
-  x1: [Raw; n],
-  x2: [Raw; n],
-  y1: [Raw; n] = [0; n],
-  y2: [Raw; n] = [0; n],
-  y3: [Raw; n] = [0; n],
-  excesses: [u64; n] = [0; n],
-}
+// Any lanes above that are idle. x1 and x2 are the last two inputs, and y1 to y3 the last three
+// outputs.
+type Lanes<n, width> {
+  b0: [Feedforward; width] = [0; width],
+  b1: [Feedforward; width] = [0; width],
+  b2: [Feedforward; width] = [0; width],
+  minus_a1: [FirstFeedback; width] = [0; width],
+  minus_a2: [SecondFeedback; width] = [0; width],
+  sums: [Int; width] = [0; width],
+  x1: [Raw; width],
+  x2: [Raw; width],
+  y1: [Raw; width] = [0; width],
+  y2: [Raw; width] = [0; width],
+  y3: [Raw; width] = [0; width],
+  excesses: [u64; width] = [0; width],
+} where 0 < n <= width
 
 // Puts the last section's output for each sample in `levels`, and returns the sections as they are
-// after that. If one may have saturated, it returns none, and the levels are of no use.
+// after that. It returns none, and the levels are of no use, if one may have saturated or there
+// are too many for the registers.
 pub inline fn run<n>(
   taps: [Coefficients; n],
   inputs: History,
@@ -59,9 +61,33 @@ pub inline fn run<n>(
 ) -> [Section; n]? {
   require n > 0, samples.size >= shortest_run(n), levels.size == samples.size
 
-  // A lane runs before its section has joined and after it has left, but nothing uses what it
-  // makes.
-  var lanes = Lanes.new(taps, inputs)
+  // Rows are only made into vectors if they fill them, so some lanes may be left idle.
+  if n <= 2 {
+    return run_in<n, n>(taps, inputs, sections, samples, edit levels)
+  }
+
+  if n <= 4 {
+    return run_in<n, 4>(taps, inputs, sections, samples, edit levels)
+  }
+
+  if n <= 8 {
+    return run_in<n, 8>(taps, inputs, sections, samples, edit levels)
+  }
+
+  none
+}
+
+inline fn run_in<n, width>(
+  taps: [Coefficients; n],
+  inputs: History,
+  sections: [Section; n],
+  samples: [i16],
+  edit levels: [i32],
+) -> [Section; n]? {
+  require 0 < n <= width, samples.size >= shortest_run(n), levels.size == samples.size
+
+  // A lane also runs before its section joins and after it leaves, but those outputs aren't used.
+  var lanes = Lanes<n, width>.new(taps, inputs)
   for k in 0..n - 1 {
     lanes.join(n - 1 - k, sections[k])
     for i in 0..lag { _ = lanes.step(samples[k * lag + i]) }
@@ -81,8 +107,14 @@ pub inline fn run<n>(
   if lanes.has_saturated() { none } else { after }
 }
 
-inline fn Lanes.new<n>(taps: [Coefficients; n], inputs: History) -> Lanes<n> {
-  var lanes = Lanes { x1: [raw(inputs.last * unity); n], x2: [raw(inputs.before_last * unity); n] }
+inline fn Lanes.new<n, width>(taps: [Coefficients; n], inputs: History) -> Lanes<n, width> {
+  require 0 < n <= width
+
+  var lanes: Lanes<n, width> = Lanes {
+    x1: [raw(inputs.last * unity); width],
+    x2: [raw(inputs.before_last * unity); width],
+  }
+
   for lane in 0..n {
     section = taps[n - 1 - lane]
     lanes.b0[lane] = i32(section.b0)
@@ -96,17 +128,17 @@ inline fn Lanes.new<n>(taps: [Coefficients; n], inputs: History) -> Lanes<n> {
 }
 
 // Starts a section in its lane. Its past inputs are there already, from the lane that feeds it.
-inline fn Lanes.join<n>(edit self, joining: Size, section: Section) {
+inline fn Lanes.join<n, width>(edit self, joining: Size, section: Section) {
   last = raw(section.outputs.last * unity)
   before_last = raw(section.outputs.before_last * unity)
-  for lane in 0..n {
+  for lane in 0..width {
     @sums[lane] = if lane == joining { section.remainder } else { @sums[lane] }
     @y1[lane] = if lane == joining { last } else { @y1[lane] }
     @y2[lane] = if lane == joining { before_last } else { @y2[lane] }
   }
 }
 
-inline fn Lanes.section<n>(self, lane: Size) -> Section {
+inline fn Lanes.section<n, width>(self, lane: Size) -> Section {
   require lane < n
 
   Section {
@@ -116,20 +148,18 @@ inline fn Lanes.section<n>(self, lane: Size) -> Section {
 }
 
 // `Section.step` in every lane. Returns the last section's output.
-inline fn Lanes.step<n>(edit self, sample: i16) -> i32 {
-  require n > 0
-
+inline fn Lanes.step<n, width>(edit self, sample: i16) -> i32 {
   input = raw(Int(sample) * one_count * unity)
-  var x0: [Raw; n] = [0; n]
-  for lane in 0..n {
-    x0[lane] = if lane == n - 1 { input } else { @y3[lane + 1] }
+  var x0: [Raw; width] = [0; width]
+  for lane in 0..width {
+    x0[lane] = if lane >= n - 1 { input } else { @y3[lane + 1] }
   }
 
   // The oldest output is the one to test, since nothing else is waiting for it.
-  for lane in 0..n { @excesses[lane] |= excess(@y3[lane]) }
+  for lane in 0..width { @excesses[lane] |= excess(@y3[lane]) }
 
   // A step takes as long as y1 does to be multiplied, added and shifted, so that term comes last.
-  for lane in 0..n {
+  for lane in 0..width {
     known = Int(@b2[lane]) * level_of(@x2[lane])
       + Int(@b1[lane]) * level_of(@x1[lane])
       + Int(@b0[lane]) * level_of(x0[lane])
@@ -139,13 +169,13 @@ inline fn Lanes.step<n>(edit self, sample: i16) -> i32 {
 
   (@x1, @x2) = (x0, @x1)
   (@y2, @y3) = (@y1, @y2)
-  for lane in 0..n { @y1[lane] = raw(@sums[lane]) }
+  for lane in 0..width { @y1[lane] = raw(@sums[lane]) }
   i32(level_of(@y1[0]))
 }
 
-inline fn Lanes.has_saturated<n>(self) -> Bool {
+inline fn Lanes.has_saturated<n, width>(self) -> Bool {
   var bits: u64 = 0
-  for lane in 0..n {
+  for lane in 0..width {
     bits |= @excesses[lane] | excess(@y1[lane]) | excess(@y2[lane]) | excess(@y3[lane])
   }
 

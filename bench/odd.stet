@@ -26,6 +26,7 @@ fn main() {
   time("two sections", Cascade.new([slow, notch]), live, 30_000)
   time("three sections", Cascade.new([slow, notch, notch]), live, 30_000)
   time("six sections", Cascade.new([slow, notch, notch, notch, notch, notch]), live, 30_000)
+  time("twenty sections", Cascade.new([notch; 20]), live, 30_000)
   time("a lopsided section", Cascade.new([slow, notch, notch, lopsided]), live, 30_000)
   time("saturated sections", Cascade.new([loud; 4]), noise, 30_000)
 }
