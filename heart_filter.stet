@@ -20,8 +20,10 @@ const samples_before_clearing = 500
 
 type QuietSamples = Int where 0 <= it < samples_before_clearing
 
-// `process` works in blocks. One is too short to hold a whole wait for clearing.
-const block_size = 256
+// `process` works in blocks, which are made of strides. One stride is too short to hold a whole
+// wait for clearing.
+const stride = 256
+const longest_block = 8 * stride
 
 pub table Mains | hz: Int {
   hz50          | 50
@@ -88,18 +90,41 @@ pub fn Cascade.process<n>(edit self, edit samples: [i16]) -> Size {
 
   if samples.size < lanes.shortest_run(n) { return @process_singly(edit samples) }
 
-  var clipped: Size = 0, at: Size = 0
+  // A long block spreads the cost of starting the lanes, but a short chunk mustn't pay to zero one.
+  if samples.size < longest_block {
+    @process_in_blocks<stride>(edit samples)
+  } else {
+    @process_in_blocks<longest_block>(edit samples)
+  }
+}
+
+fn Cascade.process_in_blocks<n, room>(edit self, edit samples: [i16]) -> Size {
+  require room > 0
+
+  var levels = [i32(0); room], clipped: Size = 0, at: Size = 0
   while at < samples.size {
     decreases samples.size - at
 
     at += @rest_through(edit samples[at..])
-    end = min(at + block_size, samples.size)
-    edit block = samples[at..end]
-    clipped += (@process_in_lanes(edit block) else @process_singly(edit block))
-    at = end
+    size = block_size(samples[at..min(at + room, samples.size)])
+    edit block = samples[at..at + size]
+    clipped += (@process_in_lanes(edit block, edit levels[..size]) else @process_singly(edit block))
+    at += size
   }
 
   clipped
+}
+
+// How many of these samples make a block. It goes on into another stride if the input changes
+// there, since that would end a wait for clearing.
+fn block_size(samples: [i16]) -> Size {
+  claim min(1, samples.size) <= result <= samples.size
+
+  for at in stride..samples.size by stride {
+    if samples[at] == samples[at - 1] { return at }
+  }
+
+  samples.size
 }
 
 // Zeroes the leading samples that would leave the filter at rest, and returns how many there are.
@@ -109,23 +134,27 @@ fn Cascade.rest_through<n>(edit self, edit samples: [i16]) -> Size {
   held = samples.first() else return 0
   if Int(held) * one_count != @inputs.last or not @is_at_rest() { return 0 }
 
-  count = samples.find_where(sample => sample != held) else samples.size
+  count = leading_run(samples, held)
   samples[..count].fill(0)
   @quiet_samples = (@quiet_samples + count) % samples_before_clearing
   count
 }
 
+simd fn leading_run(samples: [i16], held: i16) -> Size {
+  claim result <= samples.size
+
+  samples.find_where(sample => sample != held) else samples.size
+}
+
 // Filters a block with its sections side by side. They can't saturate or count quiet samples that
 // way, so if either may be needed, it changes nothing and returns none.
-simd fn Cascade.process_in_lanes<n>(edit self, edit samples: [i16]) -> Size? {
-  require samples.size <= block_size
+simd fn Cascade.process_in_lanes<n>(edit self, edit samples: [i16], edit levels: [i32]) -> Size? {
+  require levels.size == samples.size
   claim if result is some(clipped) { clipped <= samples.size }
 
   size = samples.size
   if size < lanes.shortest_run(n) or @quiet_samples > 0 { return none }
 
-  var scratch = [i32(0); block_size]
-  edit levels = scratch[..size]
   sections = try lanes.run(@taps, @inputs, @sections, samples, edit levels)
 
   // If the last sample isn't quiet, any wait that began in this block has ended too.
@@ -141,7 +170,7 @@ simd fn Cascade.process_in_lanes<n>(edit self, edit samples: [i16]) -> Size? {
 }
 
 // The plain version of `process`, which also takes the samples that the faster ways can't.
-fn Cascade.process_singly<n>(edit self, edit samples: [i16]) -> Size {
+inline fn Cascade.process_singly<n>(edit self, edit samples: [i16]) -> Size {
   // A chunk gives just what its samples would one at a time.
   spec start = old self
   spec input = old samples

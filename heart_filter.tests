@@ -73,7 +73,7 @@ test "a rest can start and end anywhere in a chunk" {
 test "a wait for clearing can start anywhere in a block" {
   // A second blip either ends the wait or comes after the clearing.
   blip = [i16(1)] + List.filled(each(400, 900), i16(0))
-  trace = noise(1, 8 * each(0..32)) + blip + blip
+  trace = noise(1, 8 * each(0..32)) + blip + blip + noise(1, each(0, longest_block))
   expect_same_as_steps(for_mains(:hz50), trace, 30_000)
 }
 
@@ -109,11 +109,23 @@ test "a cascade of any length gives what its steps do" {
   }
 }
 
+test "a long chunk gives what its steps do, wherever its input pauses" (runs: Runs, seed: u8) {
+  trace = noise(100, longest_block + Int(seed)) + trace_of(runs) + noise(32767, 700)
+  expect_same_as_steps(for_mains(:hz60), trace, trace.size)
+}
+
+test "a block ends at the first stride that starts without a change" {
+  var samples = List.filled_by(1000, at => i16(at))
+  expect block_size(samples) == 1000
+  samples[512] = samples[511]
+  expect block_size(samples) == 512
+}
+
 test "a live trace goes through the lanes, even if it clips" {
   var filter = for_mains(each(Mains.all))
   for input in noise(each(3, 32767), 5000).chunks(250) {
-    var block = copy input
-    expect filter.process_in_lanes(edit block) is not none
+    var block = copy input, levels = [i32(0); 250]
+    expect filter.process_in_lanes(edit block, edit levels) is not none
   }
 }
 

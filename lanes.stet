@@ -155,9 +155,6 @@ inline fn Lanes.step<n, width>(edit self, sample: i16) -> i32 {
     x0[lane] = if lane >= n - 1 { input } else { @y3[lane + 1] }
   }
 
-  // The oldest output is the one to test, since nothing else is waiting for it.
-  for lane in 0..width { @excesses[lane] |= excess(@y3[lane]) }
-
   // A step takes as long as y1 does to be multiplied, added and shifted, so that term comes last.
   for lane in 0..width {
     known = Int(@b2[lane]) * level_of(@x2[lane])
@@ -166,6 +163,9 @@ inline fn Lanes.step<n, width>(edit self, sample: i16) -> i32 {
       + Int(@minus_a2[lane]) * level_of(@y2[lane])
     @sums[lane] = (@sums[lane] & (unity - 1)) + known + Int(@minus_a1[lane]) * level_of(@y1[lane])
   }
+
+  // The oldest output is the one to test, since nothing else is waiting for it.
+  for lane in 0..width { @excesses[lane] |= excess(@y3[lane]) }
 
   (@x1, @x2) = (x0, @x1)
   (@y2, @y3) = (@y1, @y2)
