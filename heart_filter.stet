@@ -170,12 +170,13 @@ simd fn Cascade.process_in_lanes<n>(edit self, edit samples: [i16], edit levels:
 }
 
 // The plain version of `process`, which also takes the samples that the faster ways can't.
-inline fn Cascade.process_singly<n>(edit self, edit samples: [i16]) -> Size {
+internal inline fn Cascade.process_singly<n>(edit self, edit samples: [i16]) -> Size {
   // A chunk gives just what its samples would one at a time.
   spec start = old self
   spec input = old samples
   claim identical(self, start.after(input))
   claim every i in 0..input.size { samples[i] == start.output_at(input, i).sample }
+  claim result <= samples.size
 
   var clipped: Size = 0
   for at, edit sample in samples {

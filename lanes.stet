@@ -12,7 +12,7 @@ import ./biquad { Coefficients, History, Level, Section, coefficient_bits, one_c
 const lag = 3
 
 // The fewest samples that n sections can run on.
-pub fn shortest_run(n: Size) -> Size { lag * n }
+pub fn shortest_run(n: Size) -> Int { lag * n }
 
 // A section's output before it's saturated, in two's complement. AVX2 can't shift a sign into 64
 // bits, so the top 28 are left as zeros.

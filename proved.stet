@@ -2,17 +2,18 @@
 import ./heart_filter { Cascade }
 
 // Wherever a trace is cut, its two chunks give the same samples as the whole, and leave the same
-// filter. Either chunk can be cut again, so this covers any number of them.
+// filter. Either chunk can be cut again, so this covers any number of them. It's about the plain
+// loop, which `process` is only tested against.
 pub fn cutting_changes_nothing(filter: Cascade<4>, trace: [i16], cut: Size) -> ProofOnly<Bool> {
   require cut <= trace.size
   claim result
 
   var fed_whole = copy filter, whole = copy trace
-  _ = fed_whole.process(edit whole)
+  _ = fed_whole.process_singly(edit whole)
 
   var fed_chunks = copy filter, first = copy trace[..cut], second = copy trace[cut..]
-  _ = fed_chunks.process(edit first)
-  _ = fed_chunks.process(edit second)
+  _ = fed_chunks.process_singly(edit first)
+  _ = fed_chunks.process_singly(edit second)
 
   prove every i in 0..second.size { second[i] == whole[cut + i] } by {
     resumes(filter, trace, cut, cut + i)
