@@ -77,6 +77,11 @@ test "a wait for clearing can start anywhere in a block" {
   expect_same_as_steps(for_mains(:hz50), trace, 30_000)
 }
 
+test "a clearing isn't missed in the middle of what could be one long block" {
+  trace = noise(1, 200 * each(1..=10)) + List.filled(900, i16(0)) + noise(1, longest_block)
+  expect_same_as_steps(for_mains(:hz50), trace, trace.size)
+}
+
 fn noise(peak: Int, size: Size) -> List<i16> {
   var rng = random.new(1)
   List.filled_by(size, _ => i16(rng.below(2 * peak + 1) - peak))

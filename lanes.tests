@@ -63,6 +63,12 @@ test "saturation is noticed in any section, at any sample" {
   expect expected is not none and in_lanes(taps, History {}, [Section {}; 4], quieter) == expected
 }
 
+test "the last section saturating at just one sample is noticed" {
+  var samples = [i16(0); 20]
+  samples[each(0..20)] = each(i16(2048), i16(-2049))
+  expect in_lanes([gain(4 * unity); 4], History {}, [Section {}; 4], samples) is none
+}
+
 test "the very ends of the range are kept, and one level more isn't" {
   (rail, beyond) = each((biquad.highest_level, 1), (biquad.lowest_level, -1))
   taps = [Coefficients { ..gain(0), b1: unity, b2: unity }]
