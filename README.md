@@ -1,7 +1,7 @@
 # heart_filter
 A fixed-point biquad cascade that clears mains hum and baseline wander from a racehorse's heart
 trace, and comes to rest when the signal stops. Filtering uses only integers and allocates nothing.
-A day of trace, 43.2 million samples, takes about half a second on one core.
+A day of trace, 43.2 million samples, takes about an eighth of a second on one core.
 
 Add it to your program with `stet add DIR stable/heart_filter`, where DIR is this folder.
 
@@ -32,7 +32,7 @@ fn main() {
 | `Horse.new(scene)`, then `fill` or `read` | Simulates a horse, with the heart rate, hum, drift and noise of a `horse.Scene`. |
 
 The demo draws a trace before and after filtering: `stet build demo/main.stet -o tmp/demo && tmp/demo`.
-To time a day on your machine, build and run test/day.stet in the same way.
+To time it on your machine, build and run bench/yard.stet or bench/odd.stet in the same way.
 
 ## The supplied filters
 They're for 500 samples a second. A 0.5 Hz Butterworth high-pass section takes out the drift. Then
@@ -59,17 +59,38 @@ once the input has been silent, and each of their outputs within 256 levels (1/1
 zero, for 500 samples in a row. Silent means unchanged, and either zero or an offset that the first
 section blocks.
 
+## Speed
+`process` runs up to eight sections side by side in vector lanes, and passes over the samples for
+which the filter is at rest. It's tested to give exactly what the *plain loop* does, which calls
+`step` for each sample. That loop still takes chunks of under three samples for each section, longer
+cascades, and any block in which a section may have saturated or the filter is waiting to clear.
+
+These times are from one core of a 3 GHz Xeon. Filters share nothing, so each trace can have a core.
+
+| Trace | Time |
+|-|-|
+| A day for each of ten horses (bench/yard.stet) | 1.25 s |
+| Chunks of 30,000, 250, 16 or 1 | 2.8, 2.9, 6 or 12 ns a sample |
+| Full-scale noise, which keeps clipping | 3.1 ns a sample |
+| A filter at rest | 0.1 ns a sample |
+| Four sections of your own that keep saturating | 23 ns a sample |
+
+A supplied filter is 280 bytes. `process` also uses up to about 10 KB of stack.
+
 ## What's proved
-These hold for any four sections, as in the supplied filters. Other lengths are only tested.
-- Wherever a trace is cut, the chunks give exactly the samples that the whole does, and leave the
-  same filter. So does feeding it a sample at a time.
-- Nothing wraps. A section's output and rounding error add up to its exact sum, or else its output
-  is the rail on the sum's own side. The final sample is the nearest count to the last section's
-  output, or the rail on its side.
-- Filtering never panics, always finishes and allocates nothing.
-- A filter that's at rest stays so, and gives zeros, until its input changes.
+These hold for any four sections, as in the supplied filters. Other lengths may only be tested.
+- `process` and `step` never panic and allocate nothing, and `process` always finishes.
+- In `step`, nothing wraps. A section's output and rounding error add up to its exact sum, or else
+  its output is the rail on the sum's own side. The final sample is the nearest count to the last
+  section's output, or the rail on its side.
+- In `step`, a filter that's at rest stays so, and gives zeros, until its input changes.
+- In the plain loop, wherever a trace is cut, the chunks give exactly the samples that the whole
+  does, and leave the same filter. So does feeding it a sample at a time.
 
 ## What's only tested
+- That `process` gives the same samples, count of clipped samples and filter as the plain loop. The
+  last three rules above hold for `process` only if it does. It's tested on generated traces and
+  sections, and on an hour in the yard.
 - The tolerance, on generated traces, on overloads and on a whole simulated day, where the worst
   error is 0.504. Tests also work out the worst case over all inputs from the impulse responses, in
   floating point. That takes it that what's cleared would have stayed under 1/16 of a count.

@@ -170,6 +170,7 @@ simd fn Cascade.process_in_lanes<n>(edit self, edit samples: [i16], edit levels:
 }
 
 // The plain version of `process`, which also takes the samples that the faster ways can't.
+// It's inline because a call would add a third to the time of a one-sample chunk.
 internal inline fn Cascade.process_singly<n>(edit self, edit samples: [i16]) -> Size {
   // A chunk gives just what its samples would one at a time.
   spec start = old self
