@@ -1,6 +1,10 @@
 // Laws about several calls. This file is only here for its proofs, and users can't import it.
 import ./heart_filter { Cascade }
 
+// Without this, the simulator is proved as a program of its own. It never filters, so the prover
+// then lists the filter's invariants as not proved.
+import ./horse
+
 // Wherever a trace is cut, its two chunks give the same samples as the whole, and leave the same
 // filter. Either chunk can be cut again, so this covers any number of them. It's about the plain
 // loop, which `process` is only tested against.
