@@ -36,7 +36,11 @@ pub data Coefficients {
 // The last two levels of a signal. One section's past outputs are the next one's past inputs.
 pub data History { last: Level = 0, before_last: Level = 0 }
 
-pub fn History.after(self, level: Level) -> History { History { last: level, before_last: @last } }
+pub fn History.after(self, level: Level) -> History {
+  claim result.last == level and result.before_last == @last
+
+  History { last: level, before_last: @last }
+}
 
 // The part of a sum that was too fine for its output, in steps of 2^-28 of a level.
 type Remainder = Int where 0 <= it < unity
@@ -50,21 +54,19 @@ pub data Section { outputs: History = History {}, remainder: Remainder = 0 }
 // error with no steady part, which a high-pass section would amplify some 25,000 times.
 pub inline fn Section.step(edit self, taps: Coefficients, input: Level, inputs: History) -> Bool {
   spec past = old @outputs
-  spec exact = taps.b0 * input
-    + taps.b1 * inputs.last
-    + taps.b2 * inputs.before_last
-    - taps.a1 * past.last
-    - taps.a2 * past.before_last
-    + old @remainder
+  spec exact = (old self).exact_sum(taps, input, inputs)
 
   // Nothing is lost to rounding, and an overload stops at the rail on its own side.
-  claim result == not (lowest_level * unity <= exact < (highest_level + 1) * unity)
+  claim result == not is_in_range(exact)
   claim if not result { @outputs.last * unity + @remainder == exact }
   claim if result {
     @outputs.last == if exact < 0 { lowest_level } else { highest_level }
   }
 
   claim @outputs.before_last == past.last
+
+  // The same as one value, for the claims about a cascade.
+  claim self == (old self).after_sum(exact)
 
   // The terms that are known soonest come first, so that the processor needn't wait for them.
   sum = taps.b2 * inputs.before_last
@@ -86,4 +88,25 @@ pub inline fn Section.step(edit self, taps: Coefficients, input: Level, inputs: 
 
   @outputs = @outputs.after(if output < 0 { lowest_level } else { highest_level })
   true
+}
+
+// The sum that a section's next output comes from, in steps of 2^-28 of a level.
+pub spec fn Section.exact_sum(self, taps: Coefficients, input: Level, inputs: History) -> Int {
+  taps.b0 * input
+    + taps.b1 * inputs.last
+    + taps.b2 * inputs.before_last
+    - taps.a1 * @outputs.last
+    - taps.a2 * @outputs.before_last
+    + @remainder
+}
+
+// Whether a sum gives a level without being saturated.
+pub spec fn is_in_range(sum: Int) -> Bool {
+  lowest_level * unity <= sum < (highest_level + 1) * unity
+}
+
+// The section once it has rounded this sum down and saturated it.
+pub spec fn Section.after_sum(self, sum: Int) -> Section {
+  output = min(max(sum.floor_div(unity), lowest_level), highest_level)
+  Section { outputs: @outputs.after(output), remainder: sum.floor_mod(unity) }
 }

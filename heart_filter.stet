@@ -5,7 +5,7 @@ pub module
 
 must only panic explicitly
 
-import ./biquad { History, Level, Section, fraction_bits, one_count }
+import ./biquad { History, Level, Section, fraction_bits, is_in_range, one_count }
 import ./design { Coefficients }
 import ./lanes
 
@@ -72,12 +72,21 @@ pub data Output { sample: i16, is_clipped: Bool }
 // A cascade of your own sections, which run in the order given.
 pub fn Cascade.new<n>(taps: [Coefficients; n]) -> Cascade<n> {
   require n > 0
+  claim result.taps == taps and result.inputs == History {} and result.quiet_samples == 0
+  claim result.is_at_rest()
 
   Cascade { taps, inputs: History {}, sections: [Section {}; n], quiet_samples: 0 }
 }
 
 // Whether nothing is left ringing, so that the output is zero until the input changes.
 pub fn Cascade.is_at_rest<n>(self) -> Bool {
+  // Every section is clear, and the last two inputs add nothing to the first one's sum.
+  spec held = @inputs.last
+  claim result
+    == ((every k in 0..n { @sections[k] == Section {} })
+      and @inputs.before_last == held
+      and @sections[0].exact_sum(@taps[0], held, @inputs) == 0)
+
   @is_silent() and @sections.all(section => section == Section {})
 }
 
@@ -198,6 +207,23 @@ pub inline fn Cascade.step<n>(edit self, sample: i16) -> Output {
   claim never allocates
   claim never panics
 
+  spec start = old self
+  spec is_quiet = start.is_quiet_at(sample)
+  spec is_cleared = is_quiet and start.quiet_samples == 499
+
+  claim @taps == start.taps and @inputs == start.inputs.after(Int(sample) * 4096)
+
+  // Each section feeds the next, and only the 500th quiet sample in a row clears them.
+  claim every k in 0..n {
+    @sections[k] == if is_cleared { Section {} } else { start.section_at(sample, k) }
+  }
+
+  claim @quiet_samples == if is_quiet and not is_cleared { start.quiet_samples + 1 } else { 0 }
+
+  // The last section gives the output. It's clipped if that or any section is out of range.
+  spec last = to_output(start.section_at(sample, n - 1).outputs.last)
+  claim result.sample == last.sample
+  claim result.is_clipped == (last.is_clipped or start.saturates_at(sample))
   claim result.sample == to_output(@sections[n - 1].outputs.last).sample
 
   // A filter at rest stays there until its input changes.
@@ -208,6 +234,12 @@ pub inline fn Cascade.step<n>(edit self, sample: i16) -> Output {
   var level: Level = Int(sample) * one_count, inputs = @inputs, is_saturated = false
   @inputs = inputs.after(level)
   for k in 0..n {
+    invariant every j in 0..k { @sections[j] == start.section_at(sample, j) }
+    invariant every j in k..n { @sections[j] == start.sections[j] }
+    invariant level == if k == 0 { Int(sample) * 4096 } else { @sections[k - 1].outputs.last }
+    invariant inputs == if k == 0 { start.inputs } else { start.sections[k - 1].outputs }
+    invariant is_saturated == any j in 0..k { not is_in_range(start.sum_at(sample, j)) }
+
     outputs = @sections[k].outputs
     if @sections[k].step(@taps[k], level, inputs) { is_saturated = true }
     level = @sections[k].outputs.last
@@ -241,13 +273,13 @@ fn Cascade.is_silent<n>(self) -> Bool {
 
 fn is_negligible(level: Level) -> Bool { -negligible_level <= level <= negligible_level }
 
-// Rounds a level to the nearest count, and clips it to 16 bits.
+// Rounds a level to the nearest count, with halves going up, and clips it to 16 bits.
 inline fn to_output(level: Level) -> Output {
   claim result.is_clipped == not (-32768 * 4096 - 2048 <= level < 32767 * 4096 + 2048)
   claim if result.is_clipped {
     result.sample == if level < 0 { -32768 } else { 32767 }
   } else {
-    (Int(result.sample) * 4096 - level).abs() <= 2048
+    -2048 < Int(result.sample) * 4096 - level <= 2048
   }
 
   counts = (level + one_count / 2) >> fraction_bits
@@ -270,6 +302,41 @@ inline fn to_outputs(levels: [i32], edit samples: [i16]) -> Size {
 
   if -32768 <= lowest and highest <= 32767 { return 0 }
   levels.count(level => to_output(level).is_clipped)
+}
+
+// What section k adds up for the next sample. The first section is fed by the sample, and each of
+// the others by the one before it.
+spec fn Cascade.sum_at<n>(self, sample: i16, k: Int) -> Int {
+  require 0 <= k < n
+  decreases k
+
+  if k == 0 {
+    return @sections[0].exact_sum(@taps[0], Int(sample) * 4096, @inputs)
+  }
+
+  feeder = @sections[k - 1]
+  input = feeder.after_sum(@sum_at(sample, k - 1)).outputs.last
+  @sections[k].exact_sum(@taps[k], input, feeder.outputs)
+}
+
+// Section k once that sample has been through it, before any clearing.
+spec fn Cascade.section_at<n>(self, sample: i16, k: Int) -> Section {
+  require 0 <= k < n
+
+  @sections[k].after_sum(@sum_at(sample, k))
+}
+
+// Whether any section saturates on the next sample.
+pub spec fn Cascade.saturates_at<n>(self, sample: i16) -> Bool {
+  any k in 0..n { not is_in_range(@sum_at(sample, k)) }
+}
+
+// Whether the next sample counts toward a clearing: it repeats the last one, it's zero or an offset
+// that the first section blocks, and it leaves every section within 256 levels of zero.
+pub spec fn Cascade.is_quiet_at<n>(self, sample: i16) -> Bool {
+  Int(sample) * 4096 == @inputs.last
+    and (sample == 0 or @taps[0].b0 + @taps[0].b1 + @taps[0].b2 == 0)
+    and every k in 0..n { -256 <= @section_at(sample, k).outputs.last <= 256 }
 }
 
 // `step` as a function of values, since a claim can't make a call that edits.
