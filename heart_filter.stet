@@ -186,6 +186,7 @@ internal inline fn Cascade.process_singly<n>(edit self, edit samples: [i16]) -> 
   spec input = old samples
   claim identical(self, start.after(input))
   claim every i in 0..input.size { samples[i] == start.output_at(input, i).sample }
+  claim result == start.clipped_in(input)
   claim result <= samples.size
 
   var clipped: Size = 0
@@ -193,6 +194,7 @@ internal inline fn Cascade.process_singly<n>(edit self, edit samples: [i16]) -> 
     // The filter has seen just the samples before this one.
     invariant identical(self, start.after(input[..at]))
     invariant every i in 0..at { samples[i] == start.output_at(input, i).sample }
+    invariant clipped == start.clipped_in(input[..at])
 
     output = @step(sample)
     sample = output.sample
@@ -357,4 +359,13 @@ pub spec fn Cascade.output_at<n>(self, samples: [i16], i: Int) -> Output {
   require 0 <= i < samples.size
 
   @after(samples[..i]).stepped(samples[i]).1
+}
+
+// How many of these samples it clips.
+pub spec fn Cascade.clipped_in<n>(self, samples: [i16]) -> Int {
+  claim 0 <= result <= samples.size
+
+  if samples.is_empty() { return 0 }
+  last = samples.size - 1
+  @clipped_in(samples[..last]) + Int(@output_at(samples, last).is_clipped)
 }
