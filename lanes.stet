@@ -6,6 +6,8 @@
 
 must not panic
 
+part proofs/lane
+
 import ./biquad { Coefficients, History, Level, Section, coefficient_bits, one_count, unity }
 
 // Moving a level to the next lane is slow. Given three steps, it's never waited for.
@@ -18,13 +20,25 @@ pub fn shortest_run(n: Size) -> Int { lag * n }
 // bits, so the top 28 are left as zeros.
 type Raw = u64 where it < 1 << 36
 
-inline fn raw(sum: Int) -> Raw { u64.wrap(sum) >> coefficient_bits }
+inline fn raw(sum: Int) -> Raw {
+  claim Int(result) == raw_output(sum)
+
+  u64.wrap(sum) >> coefficient_bits
+}
 
 // This is only the output if it's in range, which `excess` tells.
-inline fn level_of(output: Raw) -> Level { Int(i32.wrap(output)) }
+inline fn level_of(output: Raw) -> Level {
+  claim result == low_level(Int(output))
+
+  Int(i32.wrap(output))
+}
 
 // Bits 32 to 35 of this are zero if the output didn't need saturating.
-inline fn excess(output: Raw) -> u64 { output + (1 << 31) }
+inline fn excess(output: Raw) -> u64 {
+  claim is_flagged(result) == is_beyond(Int(output))
+
+  output + (1 << 31)
+}
 
 // The coefficients again, as i32s, which get them the quick 32-bit multiplication.
 type Feedforward = i32 where -4 * unity <= it <= 4 * unity
@@ -109,6 +123,11 @@ inline fn run_in<n, width>(
 
 inline fn Lanes.new<n, width>(taps: [Coefficients; n], inputs: History) -> Lanes<n, width> {
   require 0 < n <= width
+  claim every lane in 0..n {
+    result.lane(lane).taps == taps_of(taps[n - 1 - lane])
+      and result.lane(lane).x1 == raw_output(inputs.last * unity)
+      and result.lane(lane).x2 == raw_output(inputs.before_last * unity)
+  }
 
   var lanes: Lanes<n, width> = Lanes {
     x1: [raw(inputs.last * unity); width],
@@ -129,6 +148,12 @@ inline fn Lanes.new<n, width>(taps: [Coefficients; n], inputs: History) -> Lanes
 
 // Starts a section in its lane. Its past inputs are there already, from the lane that feeds it.
 inline fn Lanes.join<n, width>(edit self, joining: Size, section: Section) {
+  spec start = old self
+  claim every lane in 0..n {
+    @lane(lane)
+      == if lane == joining { start.lane(lane).joined_by(section) } else { start.lane(lane) }
+  }
+
   last = raw(section.outputs.last * unity)
   before_last = raw(section.outputs.before_last * unity)
   for lane in 0..width {
@@ -140,6 +165,9 @@ inline fn Lanes.join<n, width>(edit self, joining: Size, section: Section) {
 
 inline fn Lanes.section<n, width>(self, lane: Size) -> Section {
   require lane < n
+  claim result.outputs.last == low_level(@lane(lane).y1)
+  claim result.outputs.before_last == low_level(@lane(lane).y2)
+  claim result.remainder == @lane(lane).remainder
 
   Section {
     outputs: History { last: level_of(@y1[lane]), before_last: level_of(@y2[lane]) },
@@ -149,6 +177,13 @@ inline fn Lanes.section<n, width>(self, lane: Size) -> Section {
 
 // `Section.step` in every lane. Returns the last section's output.
 inline fn Lanes.step<n, width>(edit self, sample: i16) -> i32 {
+  spec start = old self
+  claim every lane in 0..n {
+    @lane(lane) == start.lane(lane).after(start.input(lane, sample))
+  }
+
+  claim Int(result) == low_level(@lane(0).y1)
+
   input = raw(Int(sample) * one_count * unity)
   var x0: [Raw; width] = [0; width]
   for lane in 0..width {
@@ -157,6 +192,9 @@ inline fn Lanes.step<n, width>(edit self, sample: i16) -> i32 {
 
   // A step takes as long as y1 does to be multiplied, added and shifted, so that term comes last.
   for lane in 0..width {
+    invariant every i in 0..lane { @sums[i] == start.lane(i).next_sum(Int(x0[i])) }
+    invariant every i in lane..width { @sums[i] == start.sums[i] }
+
     known = Int(@b2[lane]) * level_of(@x2[lane])
       + Int(@b1[lane]) * level_of(@x1[lane])
       + Int(@b0[lane]) * level_of(x0[lane])
@@ -165,17 +203,47 @@ inline fn Lanes.step<n, width>(edit self, sample: i16) -> i32 {
   }
 
   // The oldest output is the one to test, since nothing else is waiting for it.
-  for lane in 0..width { @excesses[lane] |= excess(@y3[lane]) }
+  for lane in 0..width {
+    invariant every i in 0..lane {
+      is_flagged(@excesses[i]) == (is_flagged(start.excesses[i]) or is_beyond(Int(@y3[i])))
+    }
+
+    invariant every i in lane..width { @excesses[i] == start.excesses[i] }
+
+    proof flags_combine(@excesses[lane], excess(@y3[lane]))
+    @excesses[lane] |= excess(@y3[lane])
+  }
 
   (@x1, @x2) = (x0, @x1)
   (@y2, @y3) = (@y1, @y2)
-  for lane in 0..width { @y1[lane] = raw(@sums[lane]) }
+  for lane in 0..width {
+    invariant every i in 0..lane { Int(@y1[i]) == raw_output(@sums[i]) }
+
+    @y1[lane] = raw(@sums[lane])
+  }
+
   i32(level_of(@y1[0]))
 }
 
 inline fn Lanes.has_saturated<n, width>(self) -> Bool {
+  claim if not result {
+    every lane in 0..n { not @lane(lane).has_saturated() }
+  }
+
   var bits: u64 = 0
   for lane in 0..width {
+    invariant is_flagged(bits) or every i in 0..lane { not @lane(i).has_saturated() }
+
+    proof {
+      flags_combine(@excesses[lane], excess(@y1[lane]))
+      flags_combine(@excesses[lane] | excess(@y1[lane]), excess(@y2[lane]))
+      flags_combine(@excesses[lane] | excess(@y1[lane]) | excess(@y2[lane]), excess(@y3[lane]))
+      flags_combine(
+        bits,
+        @excesses[lane] | excess(@y1[lane]) | excess(@y2[lane]) | excess(@y3[lane]),
+      )
+    }
+
     bits |= @excesses[lane] | excess(@y1[lane]) | excess(@y2[lane]) | excess(@y3[lane])
   }
 
