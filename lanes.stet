@@ -6,9 +6,11 @@
 
 must not panic
 
-part proofs/lane
+part proofs/lane, proofs/stagger
 
-import ./biquad { Coefficients, History, Level, Section, coefficient_bits, one_count, unity }
+import ./biquad {
+  Coefficients, History, Level, Section, coefficient_bits, is_in_range, one_count, unity,
+}
 
 // Moving a level to the next lane is slow. Given three steps, it's never waited for.
 const lag = 3
@@ -74,6 +76,9 @@ pub inline fn run<n>(
   edit levels: [i32],
 ) -> [Section; n]? {
   require n > 0, samples.size >= shortest_run(n), levels.size == samples.size
+  claim if result is some(after) {
+    Block { taps, inputs, sections, samples }.gives(levels, after)
+  }
 
   // Rows are only made into vectors if they fill them, so some lanes may be left idle.
   if n <= 2 {
@@ -99,25 +104,50 @@ inline fn run_in<n, width>(
   edit levels: [i32],
 ) -> [Section; n]? {
   require 0 < n <= width, samples.size >= shortest_run(n), levels.size == samples.size
+  spec block = Block { taps, inputs, sections, samples }
+  claim if result is some(after) { block.gives(levels, after) }
 
   // A lane also runs before its section joins and after it leaves, but those outputs aren't used.
   var lanes = Lanes<n, width>.new(taps, inputs)
+  proof lanes_start(lanes, block)
   for k in 0..n - 1 {
+    invariant lanes.follow(block, k * lag, k)
+
     lanes.join(n - 1 - k, sections[k])
-    for i in 0..lag { _ = lanes.step(samples[k * lag + i]) }
+    for i in 0..lag {
+      invariant lanes.follow(block, k * lag + i, k + 1)
+
+      _ = lanes.step(samples[k * lag + i])
+    }
   }
 
   lanes.join(0, sections[n - 1])
   delay = (n - 1) * lag
-  for at in delay..samples.size { levels[at - delay] = lanes.step(samples[at]) }
+  for at in delay..samples.size {
+    invariant lanes.follow(block, at, n) and block.starts(levels, at - delay)
+
+    levels[at - delay] = lanes.step(samples[at])
+  }
 
   var after = [Section {}; n]
   for k in 0..n - 1 {
+    spec steps = samples.size + k * lag
+
+    invariant lanes.follow(block, steps, n) and block.starts(levels, steps - delay)
+    invariant every j in 0..k { after[j] == block.section(j, samples.size) }
+
     after[k] = lanes.section(n - 1 - k)
-    for i in 0..lag { levels[samples.size - delay + k * lag + i] = lanes.step(0) }
+    proof section_is_held(lanes, block, steps, k)
+    for i in 0..lag {
+      invariant lanes.follow(block, steps + i, n) and block.starts(levels, steps + i - delay)
+
+      levels[samples.size - delay + k * lag + i] = lanes.step(0)
+    }
   }
 
   after[n - 1] = lanes.section(0)
+  proof section_is_held(lanes, block, samples.size + delay, n - 1)
+  proof all_stayed_in_range(lanes, block)
   if lanes.has_saturated() { none } else { after }
 }
 
@@ -148,11 +178,7 @@ inline fn Lanes.new<n, width>(taps: [Coefficients; n], inputs: History) -> Lanes
 
 // Starts a section in its lane. Its past inputs are there already, from the lane that feeds it.
 inline fn Lanes.join<n, width>(edit self, joining: Size, section: Section) {
-  spec start = old self
-  claim every lane in 0..n {
-    @lane(lane)
-      == if lane == joining { start.lane(lane).joined_by(section) } else { start.lane(lane) }
-  }
+  claim @is_join_of(old self, joining, section)
 
   last = raw(section.outputs.last * unity)
   before_last = raw(section.outputs.before_last * unity)
@@ -178,9 +204,7 @@ inline fn Lanes.section<n, width>(self, lane: Size) -> Section {
 // `Section.step` in every lane. Returns the last section's output.
 inline fn Lanes.step<n, width>(edit self, sample: i16) -> i32 {
   spec start = old self
-  claim every lane in 0..n {
-    @lane(lane) == start.lane(lane).after(start.input(lane, sample))
-  }
+  claim @is_step_of(start, sample)
 
   claim Int(result) == low_level(@lane(0).y1)
 

@@ -101,3 +101,25 @@ spec fn Lane.joined_by(self, section: Section) -> Lane {
 spec fn Lane.has_saturated(self) -> Bool {
   @is_flagged or is_beyond(@y1) or is_beyond(@y2) or is_beyond(@y3)
 }
+
+spec fn Lanes.is_step_of<n, width>(self, before: Lanes<n, width>, sample: i16) -> Bool {
+  opaque
+
+  every lane in 0..n {
+    @lane(lane) == before.lane(lane).after(before.input(lane, sample))
+  }
+}
+
+spec fn Lanes.is_join_of<n, width>(
+  self,
+  before: Lanes<n, width>,
+  joining: Int,
+  section: Section,
+) -> Bool {
+  opaque
+
+  every lane in 0..n {
+    @lane(lane)
+      == if lane == joining { before.lane(lane).joined_by(section) } else { before.lane(lane) }
+  }
+}
