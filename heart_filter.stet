@@ -5,9 +5,11 @@ pub module
 
 must only panic explicitly
 
+part proofs/blocks
+
 import ./biquad { History, Level, Section, fraction_bits, is_in_range, one_count }
 import ./design { Coefficients }
-import ./lanes
+import ./lanes { Block }
 
 // The rate that the supplied filters are designed for.
 pub const sample_rate_hz = 500
@@ -128,8 +130,11 @@ fn Cascade.process_in_blocks<n, room>(edit self, edit samples: [i16]) -> Size {
 // there, since that would end a wait for clearing.
 fn block_size(samples: [i16]) -> Size {
   claim min(1, samples.size) <= result <= samples.size
+  claim is_block(samples[..result])
 
   for at in stride..samples.size by stride {
+    invariant at % stride == 0 and is_block(samples[..min(at, samples.size)])
+
     if samples[at] == samples[at - 1] { return at }
   }
 
@@ -159,7 +164,15 @@ simd fn leading_run(samples: [i16], held: i16) -> Size {
 // way, so if either may be needed, it changes nothing and returns none.
 simd fn Cascade.process_in_lanes<n>(edit self, edit samples: [i16], edit levels: [i32]) -> Size? {
   require levels.size == samples.size
+  proved require is_block(samples)
+  spec start = old self
+  spec input = old samples
   claim if result is some(clipped) { clipped <= samples.size }
+  claim if result is some(clipped) {
+    start.filters(input, samples, clipped, self)
+  } else {
+    identical(self, start) and samples == input
+  }
 
   size = samples.size
   if size < lanes.shortest_run(n) or @quiet_samples > 0 { return none }
@@ -169,6 +182,7 @@ simd fn Cascade.process_in_lanes<n>(edit self, edit samples: [i16], edit levels:
   // If the last sample isn't quiet, any wait that began in this block has ended too.
   if sections.all(section => is_negligible(section.outputs.last)) { return none }
 
+  proof lanes_agree(start, input, levels, sections)
   @sections = sections
   @inputs = History {
     last: Int(samples[size - 1]) * one_count,
@@ -293,9 +307,16 @@ inline fn to_output(level: Level) -> Output {
 // `to_output` for a block, in 32 bits so that it goes eight at a time. Returns how many it clipped.
 inline fn to_outputs(levels: [i32], edit samples: [i16]) -> Size {
   require levels.size == samples.size
+  claim every at in 0..levels.size { samples[at] == to_output(levels[at]).sample }
+  claim result == levels.count(level => to_output(level).is_clipped)
 
   var lowest: i32 = 0, highest: i32 = 0
   for at, edit sample in samples {
+    invariant every i in 0..at { samples[i] == to_output(levels[i]).sample }
+    invariant if -32768 <= lowest and highest <= 32767 {
+      every i in 0..at { not to_output(levels[i]).is_clipped }
+    }
+
     half_counts = levels[at] >> (fraction_bits - 1)
     counts = (half_counts + 1) >> 1
     sample = i16(counts.clamp(-32768, 32767))
@@ -368,4 +389,19 @@ pub spec fn Cascade.clipped_in<n>(self, samples: [i16]) -> Int {
   if samples.is_empty() { return 0 }
   last = samples.size - 1
   @clipped_in(samples[..last]) + Int(@output_at(samples, last).is_clipped)
+}
+
+// Whether giving it this input a sample at a time gives this output, clips this many samples and
+// leaves the filter `end`.
+spec fn Cascade.filters<n>(
+  self,
+  input: [i16],
+  output: [i16],
+  clipped: Int,
+  end: Cascade<n>,
+) -> Bool {
+  output.size == input.size
+    and (every i in 0..input.size { output[i] == @output_at(input, i).sample })
+    and clipped == @clipped_in(input)
+    and identical(end, @after(input))
 }

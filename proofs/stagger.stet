@@ -59,12 +59,16 @@ pub spec fn Block.section(self, k: Int, t: Int) -> Section {
 }
 
 // Whether section k gets through t samples without saturating, so that nothing did wrap.
-pub spec fn Block.stays_in_range(self, k: Int, t: Int) -> Bool {
+spec fn Block.stays_in_range(self, k: Int, t: Int) -> Bool {
   opaque
 
   require 0 <= k < @taps.size
 
   every time in 1..t + 1 { is_in_range(@sum(k, time)) }
+}
+
+pub spec fn Block.never_saturates(self) -> Bool {
+  every k in 0..@taps.size { @stays_in_range(k, @samples.size) }
 }
 
 // Whether the first few of these levels are the last section's outputs.
@@ -78,7 +82,39 @@ pub spec fn Block.gives(self, levels: [i32], after: [Section]) -> Bool {
   @starts(levels, @samples.size)
     and after.size == @taps.size
     and (every k in 0..after.size { after[k] == @section(k, @samples.size) })
-    and (every k in 0..after.size { @stays_in_range(k, @samples.size) })
+    and @never_saturates()
+}
+
+// These three say that a block with no saturation is made of ordinary steps of its sections.
+pub proof fn block_starts(block: Block) {
+  claim block.inputs == History { last: block.level(-1, 0), before_last: block.level(-1, -1) }
+  claim every k in 0..block.taps.size { block.sections[k] == block.section(k, 0) }
+
+  unfold block.sum(-1, 0)
+  unfold block.sum(-1, -1)
+  prove every k in 0..block.taps.size { block.sections[k] == block.section(k, 0) } by {
+    unfold block.sum(k, 0)
+    unfold block.sum(k, -1)
+  }
+}
+
+pub proof fn input_level(block: Block, at: Int) {
+  require 0 <= at < block.samples.size
+  claim block.level(-1, at + 1) == Int(block.samples[at]) * one_count
+
+  unfold block.sum(-1, at + 1)
+}
+
+pub proof fn section_steps(block: Block, k: Int, t: Int) {
+  require 0 <= k < block.taps.size, 0 <= t < block.samples.size, block.never_saturates()
+
+  spec inputs = History { last: block.level(k - 1, t), before_last: block.level(k - 1, t - 1) }
+  spec sum = block.sum(k, t + 1)
+  claim sum == block.section(k, t).exact_sum(block.taps[k], block.level(k - 1, t + 1), inputs)
+  claim is_in_range(sum) and block.section(k, t + 1) == block.section(k, t).after_sum(sum)
+
+  unfold block.sum(k, t + 1)
+  prove block.stays_in_range(k, block.samples.size)
 }
 
 // A lane has section k's coefficients, and the inputs that go before sample t + 1. Those arrive in
