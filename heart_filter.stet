@@ -5,7 +5,7 @@ pub module
 
 must only panic explicitly
 
-part proofs/blocks
+part proofs/blocks, proofs/chunks
 
 import ./biquad { History, Level, Section, fraction_bits, is_in_range, one_count }
 import ./design { Coefficients }
@@ -97,7 +97,10 @@ pub fn Cascade.process<n>(edit self, edit samples: [i16]) -> Size {
   claim never allocates
   claim never panics
   claim terminates
-  tested claim same as Cascade.process_singly
+
+  // A chunk gives just what its samples would one at a time.
+  claim (old self).filters(old samples, samples, result, self)
+  claim same as Cascade.process_singly
 
   if samples.size < lanes.shortest_run(n) { return @process_singly(edit samples) }
 
@@ -111,13 +114,27 @@ pub fn Cascade.process<n>(edit self, edit samples: [i16]) -> Size {
 
 fn Cascade.process_in_blocks<n, room>(edit self, edit samples: [i16]) -> Size {
   require room > 0
+  claim never panics
+  claim terminates
+
+  spec start = old self
+  spec input = old samples
+  claim start.filters(input, samples, result, self)
 
   var levels = [i32(0); room], clipped: Size = 0, at: Size = 0
   while at < samples.size {
     decreases samples.size - at
+    invariant start.is_partway(input, samples, at, clipped, self)
 
+    spec rest_start = at
+    prove samples[at..] == input[at..]
     at += @rest_through(edit samples[at..])
+    proof carries_on(start, input, rest_start, at)
+    prove start.is_partway(input, samples, at, clipped, self)
+
     size = block_size(samples[at..min(at + room, samples.size)])
+    prove samples[at..at + size] == input[at..at + size]
+    proof carries_on(start, input, at, at + size)
     edit block = samples[at..at + size]
     clipped += (@process_in_lanes(edit block, edit levels[..size]) else @process_singly(edit block))
     at += size
@@ -143,12 +160,17 @@ fn block_size(samples: [i16]) -> Size {
 
 // Zeroes the leading samples that would leave the filter at rest, and returns how many there are.
 fn Cascade.rest_through<n>(edit self, edit samples: [i16]) -> Size {
+  spec start = old self
+  spec input = old samples
   claim result <= samples.size
+  claim start.filters(input[..result], samples[..result], 0, self)
+  claim samples[result..] == input[result..]
 
   held = samples.first() else return 0
   if Int(held) * one_count != @inputs.last or not @is_at_rest() { return 0 }
 
   count = leading_run(samples, held)
+  proof rests(start, input[..count])
   samples[..count].fill(0)
   @quiet_samples = (@quiet_samples + count) % samples_before_clearing
   count
@@ -156,6 +178,8 @@ fn Cascade.rest_through<n>(edit self, edit samples: [i16]) -> Size {
 
 simd fn leading_run(samples: [i16], held: i16) -> Size {
   claim result <= samples.size
+  claim every at in 0..result { samples[at] == held }
+  claim result == samples.size or samples[result] != held
 
   samples.find_where(sample => sample != held) else samples.size
 }
@@ -195,7 +219,9 @@ simd fn Cascade.process_in_lanes<n>(edit self, edit samples: [i16], edit levels:
 // The plain version of `process`, which also takes the samples that the faster ways can't.
 // It's inline because a call would add a third to the time of a one-sample chunk.
 internal inline fn Cascade.process_singly<n>(edit self, edit samples: [i16]) -> Size {
-  // A chunk gives just what its samples would one at a time.
+  claim never panics
+  claim terminates
+
   spec start = old self
   spec input = old samples
   claim identical(self, start.after(input))
@@ -393,7 +419,7 @@ pub spec fn Cascade.clipped_in<n>(self, samples: [i16]) -> Int {
 
 // Whether giving it this input a sample at a time gives this output, clips this many samples and
 // leaves the filter `end`.
-spec fn Cascade.filters<n>(
+pub spec fn Cascade.filters<n>(
   self,
   input: [i16],
   output: [i16],

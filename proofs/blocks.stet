@@ -1,4 +1,4 @@
-// Why the two fast ways through a chunk give what `step` would: the lanes, and passing over a rest.
+// Why a block that goes through the lanes gives what `step` would.
 
 part of heart_filter
 
