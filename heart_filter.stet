@@ -5,11 +5,17 @@ pub module
 
 must only panic explicitly
 
-part proofs/blocks, proofs/chunks
+part proofs/blocks, proofs/chunks, proofs/rest
 
-import ./biquad { History, Level, Section, fraction_bits, is_in_range, one_count }
+import ./biquad { fraction_bits, is_in_range, one_count }
 import ./design { Coefficients }
 import ./lanes { Block }
+
+pub type Level = biquad.Level
+
+pub type History = biquad.History
+
+pub type Section = biquad.Section
 
 // The rate that the supplied filters are designed for.
 pub const sample_rate_hz = 500
@@ -188,15 +194,14 @@ simd fn leading_run(samples: [i16], held: i16) -> Size {
 // way, so if either may be needed, it changes nothing and returns none.
 simd fn Cascade.process_in_lanes<n>(edit self, edit samples: [i16], edit levels: [i32]) -> Size? {
   require levels.size == samples.size
-  proved require is_block(samples)
   spec start = old self
   spec input = old samples
   claim if result is some(clipped) { clipped <= samples.size }
-  claim if result is some(clipped) {
+  claim if result is some(clipped) and is_block(input) {
     start.filters(input, samples, clipped, self)
-  } else {
-    identical(self, start) and samples == input
   }
+
+  claim if result is none { identical(self, start) and samples == input }
 
   size = samples.size
   if size < lanes.shortest_run(n) or @quiet_samples > 0 { return none }
@@ -206,7 +211,7 @@ simd fn Cascade.process_in_lanes<n>(edit self, edit samples: [i16], edit levels:
   // If the last sample isn't quiet, any wait that began in this block has ended too.
   if sections.all(section => is_negligible(section.outputs.last)) { return none }
 
-  proof lanes_agree(start, input, levels, sections)
+  proof if is_block(input) { lanes_agree(start, input, levels, sections) }
   @sections = sections
   @inputs = History {
     last: Int(samples[size - 1]) * one_count,
@@ -251,7 +256,7 @@ pub inline fn Cascade.step<n>(edit self, sample: i16) -> Output {
 
   spec start = old self
   spec is_quiet = start.is_quiet_at(sample)
-  spec is_cleared = is_quiet and start.quiet_samples == 499
+  spec is_cleared = start.is_cleared_at(sample)
 
   claim @taps == start.taps and @inputs == start.inputs.after(Int(sample) * 4096)
 
@@ -313,7 +318,11 @@ fn Cascade.is_silent<n>(self) -> Bool {
   @inputs.last == @inputs.before_last and (@inputs.last == 0 or first.b0 + first.b1 + first.b2 == 0)
 }
 
-fn is_negligible(level: Level) -> Bool { -negligible_level <= level <= negligible_level }
+fn is_negligible(level: Level) -> Bool {
+  claim result == (level.abs() <= 256)
+
+  -negligible_level <= level <= negligible_level
+}
 
 // Rounds a level to the nearest count, with halves going up, and clips it to 16 bits.
 inline fn to_output(level: Level) -> Output {
@@ -355,7 +364,7 @@ inline fn to_outputs(levels: [i32], edit samples: [i16]) -> Size {
 
 // What section k adds up for the next sample. The first section is fed by the sample, and each of
 // the others by the one before it.
-spec fn Cascade.sum_at<n>(self, sample: i16, k: Int) -> Int {
+pub spec fn Cascade.sum_at<n>(self, sample: i16, k: Int) -> Int {
   require 0 <= k < n
   decreases k
 
@@ -369,7 +378,7 @@ spec fn Cascade.sum_at<n>(self, sample: i16, k: Int) -> Int {
 }
 
 // Section k once that sample has been through it, before any clearing.
-spec fn Cascade.section_at<n>(self, sample: i16, k: Int) -> Section {
+pub spec fn Cascade.section_at<n>(self, sample: i16, k: Int) -> Section {
   require 0 <= k < n
 
   @sections[k].after_sum(@sum_at(sample, k))
@@ -386,6 +395,11 @@ pub spec fn Cascade.is_quiet_at<n>(self, sample: i16) -> Bool {
   Int(sample) * 4096 == @inputs.last
     and (sample == 0 or @taps[0].b0 + @taps[0].b1 + @taps[0].b2 == 0)
     and every k in 0..n { -256 <= @section_at(sample, k).outputs.last <= 256 }
+}
+
+// Whether it's the 500th such sample in a row.
+pub spec fn Cascade.is_cleared_at<n>(self, sample: i16) -> Bool {
+  @is_quiet_at(sample) and @quiet_samples == 499
 }
 
 // `step` as a function of values, since a claim can't make a call that edits.
