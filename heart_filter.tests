@@ -1,5 +1,7 @@
+import arrays
 import random
 import ./biquad { unity }
+import ./drawn { gentle, leading }
 import ./plain
 import ./reference/floating
 
@@ -104,14 +106,49 @@ fn cascade_of<n>() -> Cascade<n> {
 test "a cascade of any length gives what its steps do" {
   trace = noise(each(100, 32767), 700) + List.filled(5000, i16(3))
   size = each(7, 25, 300)
-  match each(1, 2, 3, 5, 8, 9) {
+  match each(1, 2, 3, 5, 6, 7, 8, 9) {
     1 => expect_same_as_steps(cascade_of<1>(), trace, size)
     2 => expect_same_as_steps(cascade_of<2>(), trace, size)
     3 => expect_same_as_steps(cascade_of<3>(), trace, size)
     5 => expect_same_as_steps(cascade_of<5>(), trace, size)
+    6 => expect_same_as_steps(cascade_of<6>(), trace, size)
+    7 => expect_same_as_steps(cascade_of<7>(), trace, size)
     8 => expect_same_as_steps(cascade_of<8>(), trace, size)
     else => expect_same_as_steps(cascade_of<9>(), trace, size)
   }
+}
+
+// The first n sections of a filter, in the state that they're in.
+fn shortened<n>(filter: Cascade<9>) -> Cascade<n> {
+  Cascade {
+    taps: leading<n, Coefficients>(filter.taps),
+    inputs: filter.inputs,
+    sections: leading<n, Section>(filter.sections),
+    quiet_samples: filter.quiet_samples,
+  }
+}
+
+type FewRuns = List<Run> where it.size <= 3
+
+test "from any state, a cascade of any length gives what its steps do" (
+  drawn: Cascade<9>,
+  is_gentle: Bool,
+  runs: FewRuns,
+  size: u8,
+) {
+  var filter = copy drawn
+  if is_gentle { filter.taps = arrays.map(drawn.taps, taps => gentle(taps)) }
+  trace = trace_of(runs) + noise(32767, 300)
+  chunk_size = 300 - Int(size)
+  expect_same_as_steps(shortened<1>(filter), trace, chunk_size)
+  expect_same_as_steps(shortened<2>(filter), trace, chunk_size)
+  expect_same_as_steps(shortened<3>(filter), trace, chunk_size)
+  expect_same_as_steps(shortened<4>(filter), trace, chunk_size)
+  expect_same_as_steps(shortened<5>(filter), trace, chunk_size)
+  expect_same_as_steps(shortened<6>(filter), trace, chunk_size)
+  expect_same_as_steps(shortened<7>(filter), trace, chunk_size)
+  expect_same_as_steps(shortened<8>(filter), trace, chunk_size)
+  expect_same_as_steps(filter, trace, chunk_size)
 }
 
 test "a long chunk gives what its steps do, wherever its input pauses" (runs: Runs, seed: u8) {
@@ -126,12 +163,35 @@ test "a block ends at the first stride that starts without a change" {
   expect block_size(samples) == 512
 }
 
-test "a live trace goes through the lanes, even if it clips" {
-  var filter = for_mains(each(Mains.all))
-  for input in noise(each(3, 32767), 5000).chunks(250) {
+fn expect_lanes_are_used<n>(fresh: Cascade<n>, trace: [i16]) {
+  var filter = copy fresh
+  for input in trace.chunks(250) {
     var block = copy input, levels = [i32(0); 250]
     expect filter.process_in_lanes(edit block, edit levels) is not none
   }
+}
+
+// The claims would still hold if the fast ways were never taken, so these two tests see that they
+// are.
+test "a live trace goes through the lanes, even if it clips" {
+  trace = noise(each(3, 32767), 5000)
+  for mains in Mains.all { expect_lanes_are_used(for_mains(mains), trace) }
+  expect_lanes_are_used(cascade_of<1>(), trace)
+  expect_lanes_are_used(cascade_of<2>(), trace)
+  expect_lanes_are_used(cascade_of<3>(), trace)
+  expect_lanes_are_used(cascade_of<5>(), trace)
+  expect_lanes_are_used(cascade_of<6>(), trace)
+  expect_lanes_are_used(cascade_of<7>(), trace)
+  expect_lanes_are_used(cascade_of<8>(), trace)
+}
+
+test "a rest is passed over, up to where the input changes" {
+  held = each(i16(0), i16(-300))
+  var filter = for_mains(:hz50), lead_in = List.filled(ten_seconds, held)
+  _ = filter.process(edit lead_in)
+
+  var samples = List.filled(700, held) + [i16(1), held]
+  expect filter.rest_through(edit samples) == 700
 }
 
 test "a block is rounded and clipped as its levels are singly" (level: i32) {

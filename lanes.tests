@@ -1,3 +1,5 @@
+import ./drawn { gentle, leading }
+
 type Trace = List<i16> where it.size <= 60
 
 data Outcome<n> { levels: List<i32>, sections: [Section; n] }
@@ -44,6 +46,32 @@ test "from any state, the lanes give what the sections do, or nothing" (
   samples = trace + List.filled(shortest_run(4), i16(1))
   outcome = in_lanes(taps, inputs, sections, samples)
   expect outcome is none or outcome == in_turn(taps, inputs, sections, samples)
+}
+
+fn expect_an_answer<n>(taps: [Coefficients], inputs: History, sections: [Section], trace: [i16]) {
+  samples = trace + List.filled(shortest_run(n), i16(1))
+  cascade = leading<n, Coefficients>(taps.map(section => gentle(section)))
+  start = leading<n, Section>(sections)
+  outcome = in_lanes(cascade, inputs, start, samples)
+  expect outcome is not none
+  expect outcome == in_turn(cascade, inputs, start, samples)
+}
+
+// Lanes that always gave up would pass the test above, and meet every claim.
+test "from any state, the lanes answer for up to eight sections that can't saturate" (
+  taps: [Coefficients; 8],
+  inputs: History,
+  sections: [Section; 8],
+  trace: Trace,
+) {
+  expect_an_answer<1>(taps, inputs, sections, trace)
+  expect_an_answer<2>(taps, inputs, sections, trace)
+  expect_an_answer<3>(taps, inputs, sections, trace)
+  expect_an_answer<4>(taps, inputs, sections, trace)
+  expect_an_answer<5>(taps, inputs, sections, trace)
+  expect_an_answer<6>(taps, inputs, sections, trace)
+  expect_an_answer<7>(taps, inputs, sections, trace)
+  expect_an_answer<8>(taps, inputs, sections, trace)
 }
 
 test "saturation is noticed in any section, at any sample" {
