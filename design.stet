@@ -23,8 +23,13 @@ Problem is Shown {
 }
 
 // How many coefficient steps a design has to be from instability. Rounding moves it by up to one,
-// so any nearer, a frequency could be out by more than 2%, or a width by more than 4%.
-const least_margin = 25
+// so any nearer, a cutoff could be out by more than 2%, or a width by more than 4%.
+const least_margin = 26
+
+// A low notch's center goes as the square root of its margin at 0 Hz, which is 2 * b0 + b1.
+// Rounding moves that by up to one and a half, so it takes this many steps to hold the center to
+// 2%.
+const least_center_margin = 39
 
 // A Butterworth high-pass section, which is 3 dB down at `cutoff_hz`.
 pub fn high_pass(cutoff_hz: F64, sample_rate_hz: F64) -> Coefficients fails Problem {
@@ -47,6 +52,7 @@ pub fn notch(center_hz: F64, width_hz: F64, sample_rate_hz: F64) -> Coefficients
   // Sharing the rounded numbers keeps the null complete, and the gain at 0 Hz exactly 1.
   b0 = to_fixed(gain)
   b1 = to_fixed(-2.0 * angle.cos() * gain)
+  if 2 * b0 + b1 < least_center_margin { fail Problem.too_fine }
   with_margin(b0, b1, b0, b1, 2 * b0 - unity)
 }
 

@@ -52,6 +52,81 @@ test "a design that rounding would spoil is refused" {
   expect notch(0.001, 4.0, 500.0) fails :too_fine
 }
 
+// These read a section's frequencies back from its rounded coefficients, as parts of the sample
+// rate.
+fn center_of(taps: Coefficients) -> F64 {
+  (F64(2 * taps.b0 + taps.b1) / F64(2 * taps.b0 - taps.b1)).sqrt().atan() / pi
+}
+
+fn width_of(taps: Coefficients) -> F64 { (F64(unity - taps.a2) / F64(unity + taps.a2)).atan() / pi }
+
+// Where a high-pass section is 3 dB down on its own gain at half the sample rate.
+fn cutoff_of(taps: Coefficients) -> F64 {
+  target = gain_at(taps, 0.5, 1.0) / F64(2).sqrt()
+  var low = 0.0, high = 0.5
+  for _ in 0..40 {
+    middle = (low + high) / 2.0
+    if gain_at(taps, middle, 1.0) < target { low = middle } else { high = middle }
+  }
+
+  low
+}
+
+fn is_within(found: F64, asked: F64, part: F64) -> Bool { (found / asked - 1.0).abs() <= part }
+
+fn sweep(from: F64, to: F64) -> List<F64> {
+  List.filled_by(3000, i => from + (to - from) * F64(i) / 3000.0)
+}
+
+// Returns whether the notch was accepted.
+fn expect_true_notch(center: F64, width: F64) -> Bool {
+  taps = notch(center, width, 1.0) catch :too_fine { return false }
+  expect is_within(center_of(taps), center, 0.02)
+  expect is_within(width_of(taps), width, 0.04)
+  true
+}
+
+fn expect_true_high_pass(cutoff: F64) -> Bool {
+  taps = high_pass(cutoff, 1.0) catch :too_fine { return false }
+  expect is_within(cutoff_of(taps), cutoff, 0.02)
+  true
+}
+
+test "a design whose frequency would be over 2% out is refused" {
+  expect notch(0.0257, 10.0, 500.0) fails :too_fine   // It would be 2.6% low.
+  expect high_pass(0.0238005, 500.0) fails :too_fine  // It would be 2.05% high.
+}
+
+test "a notch is within 2% of its center, where such notches start to be accepted" {
+  width = each(0.001, 0.5, 1.0, 4.0, 10.0, 25.0, 60.0, 125.0) / 500.0
+  accepted = sweep(4e-5, 1.2e-4).map(center => expect_true_notch(center, width))
+  expect accepted.has(true) and accepted.has(false)
+}
+
+test "a notch is within 4% of its width, where such notches start to be accepted" {
+  center = each(50.0, 125.0, 180.0) / 500.0
+  accepted = sweep(5e-9, 5e-8).map(width => expect_true_notch(center, width))
+  expect accepted.has(true) and accepted.has(false)
+}
+
+test "a high-pass section is within 2% of its cutoff, where they start to be accepted" {
+  accepted = sweep(4e-5, 7e-5).map(cutoff => expect_true_high_pass(cutoff))
+  expect accepted.has(true) and accepted.has(false)
+}
+
+// Rounding does most harm at the two ends of the band, so this is spread over nine decades at each.
+data Frequency { from_top: Bool, decades: u16 }
+
+fn Frequency.part(self) -> F64 {
+  distance = 0.25 * F64(10).pow(-9.0 * F64(@decades) / 65536.0)
+  if @from_top { 0.5 - distance } else { distance }
+}
+
+test "any design that's accepted has the frequencies asked for" (hz: Frequency, width: Frequency) {
+  _ = expect_true_high_pass(hz.part())
+  _ = expect_true_notch(hz.part(), width.part())
+}
+
 test "any numbers give a section or a refusal" (hz: F64, width: F64, rate: F64) {
   first = high_pass(hz, rate) catch _ { high_pass(0.5, 500.0) }
   expect first.b0 + first.b1 + first.b2 == 0
