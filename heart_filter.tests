@@ -1,4 +1,5 @@
 import arrays
+import math { tau }
 import random
 import ./biquad { unity }
 import ./drawn { gentle, leading }
@@ -223,6 +224,26 @@ test "a section that saturates is reported, even if the output is in range" {
   (up, down) = (gain(4 * unity), gain(unity / 64))
   output = filtered(Cascade.new([up, up, up, down]), [100, 30000, -30000])
   expect output == plain.Filtered { samples: [100, 8192, -8192], clipped: 2 }
+}
+
+// The size of a tone that comes out, as a part of what went in, once the filter has settled.
+fn gain_at(mains: Mains, hz: F64) -> F64 {
+  tone = List.filled_by(2 * ten_seconds, at => 10_000.0 * (tau * hz * F64(at) / 500.0).sin())
+  input = tone.map(value => i16(value.round().to_int_clamped(-32768, 32767)))
+  output = filtered(for_mains(mains), input).samples
+  (energy(output[ten_seconds..]) / energy(input[ten_seconds..])).sqrt()
+}
+
+fn energy(samples: [i16]) -> F64 { samples.sum(sample => F64(sample).powi(2)) }
+
+test "the supplied filters have the cutoff and the notches that the README gives" {
+  (mains, hum) = each((Mains.hz50, 50.0), (Mains.hz60, 60.0))
+  expect (gain_at(mains, 0.5) - 0.7071).abs() < 0.002
+  expect (gain_at(mains, 10.0) - 1.0).abs() < 0.002
+  for center in [hum, 2.0 * hum, 3.0 * hum] {
+    expect gain_at(mains, center) < 0.0002
+    for edge in [center - 2.0, center + 2.0] { expect (gain_at(mains, edge) - 0.7071).abs() < 0.01 }
+  }
 }
 
 // The furthest that any output is from the floating-point version's, once that's clipped too.
