@@ -133,13 +133,11 @@ fn Cascade.process_in_blocks<n, room>(edit self, edit samples: [i16]) -> Size {
     invariant start.is_partway(input, samples, at, clipped, self)
 
     spec rest_start = at
-    prove samples[at..] == input[at..]
     at += @rest_through(edit samples[at..])
     proof carries_on(start, input, rest_start, at)
     prove start.is_partway(input, samples, at, clipped, self)
 
     size = block_size(samples[at..min(at + room, samples.size)])
-    prove samples[at..at + size] == input[at..at + size]
     proof carries_on(start, input, at, at + size)
     edit block = samples[at..at + size]
     clipped += (@process_in_lanes(edit block, edit levels[..size]) else @process_singly(edit block))
@@ -282,7 +280,6 @@ pub inline fn Cascade.step<n>(edit self, sample: i16) -> Output {
   @inputs = inputs.after(level)
   for k in 0..n {
     invariant every j in 0..k { @sections[j] == start.section_at(sample, j) }
-    invariant every j in k..n { @sections[j] == start.sections[j] }
     invariant level == if k == 0 { Int(sample) * 4096 } else { @sections[k - 1].outputs.last }
     invariant inputs == if k == 0 { start.inputs } else { start.sections[k - 1].outputs }
     invariant is_saturated == any j in 0..k { not is_in_range(start.sum_at(sample, j)) }
@@ -347,11 +344,6 @@ inline fn to_outputs(levels: [i32], edit samples: [i16]) -> Size {
 
   var lowest: i32 = 0, highest: i32 = 0
   for at, edit sample in samples {
-    invariant every i in 0..at { samples[i] == to_output(levels[i]).sample }
-    invariant if -32768 <= lowest and highest <= 32767 {
-      every i in 0..at { not to_output(levels[i]).is_clipped }
-    }
-
     half_counts = levels[at] >> (fraction_bits - 1)
     counts = (half_counts + 1) >> 1
     sample = i16(counts.clamp(-32768, 32767))

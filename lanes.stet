@@ -109,7 +109,6 @@ inline fn run_in<n, width>(
 
   // A lane also runs before its section joins and after it leaves, but those outputs aren't used.
   var lanes = Lanes<n, width>.new(taps, inputs)
-  proof lanes_start(lanes, block)
   for k in 0..n - 1 {
     invariant lanes.follow(block, k * lag, k)
 
@@ -217,7 +216,6 @@ inline fn Lanes.step<n, width>(edit self, sample: i16) -> i32 {
   // A step takes as long as y1 does to be multiplied, added and shifted, so that term comes last.
   for lane in 0..width {
     invariant every i in 0..lane { @sums[i] == start.lane(i).next_sum(Int(x0[i])) }
-    invariant every i in lane..width { @sums[i] == start.sums[i] }
 
     known = Int(@b2[lane]) * level_of(@x2[lane])
       + Int(@b1[lane]) * level_of(@x1[lane])
@@ -232,9 +230,6 @@ inline fn Lanes.step<n, width>(edit self, sample: i16) -> i32 {
       is_flagged(@excesses[i]) == (is_flagged(start.excesses[i]) or is_beyond(Int(@y3[i])))
     }
 
-    invariant every i in lane..width { @excesses[i] == start.excesses[i] }
-
-    proof flags_combine(@excesses[lane], excess(@y3[lane]))
     @excesses[lane] |= excess(@y3[lane])
   }
 
@@ -257,16 +252,6 @@ inline fn Lanes.has_saturated<n, width>(self) -> Bool {
   var bits: u64 = 0
   for lane in 0..width {
     invariant is_flagged(bits) or every i in 0..lane { not @lane(i).has_saturated() }
-
-    proof {
-      flags_combine(@excesses[lane], excess(@y1[lane]))
-      flags_combine(@excesses[lane] | excess(@y1[lane]), excess(@y2[lane]))
-      flags_combine(@excesses[lane] | excess(@y1[lane]) | excess(@y2[lane]), excess(@y3[lane]))
-      flags_combine(
-        bits,
-        @excesses[lane] | excess(@y1[lane]) | excess(@y2[lane]) | excess(@y3[lane]),
-      )
-    }
 
     bits |= @excesses[lane] | excess(@y1[lane]) | excess(@y2[lane]) | excess(@y3[lane])
   }

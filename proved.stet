@@ -31,6 +31,8 @@ fn laws_hold<n>(taps: [Coefficients; n], trace: [i16], cut: Size) {
   _ = nothing_wraps(filter, trace)
   _ = a_rest_lasts(filter, trace, cut)
   _ = quiet_brings_rest(filter, trace)
+
+  // Nothing here needs this law, but without the call it wouldn't be proved for each length.
   proof only_a_quiet_second_is_cleared(taps, trace)
 }
 

@@ -76,11 +76,11 @@ proof fn steps_agree<n>(start: Cascade<n>, input: [i16], t: Int) {
     or every k in 0..n { is_negligible(filter.sections[k].outputs.last) }
 
   if t == 0 {
+    // The model starts where the filter does.
     lanes.block_starts(block)
   } else {
     steps_agree(start, input, t - 1)
     step_agrees(start.after(input[..t - 1]), block, t - 1)
-    prove identical(filter, start.after(input[..t - 1]).stepped(input[t - 1]).0)
   }
 }
 
@@ -90,10 +90,7 @@ proof fn counts_agree<n>(start: Cascade<n>, input: [i16], levels: [i32], t: Int)
   decreases t
   claim start.clipped_in(input[..t]) == levels[..t].count(level => to_output(level).is_clipped)
 
-  if t > 0 {
-    counts_agree(start, input, levels, t - 1)
-    prove start.output_at(input[..t], t - 1) == start.output_at(input, t - 1)
-  }
+  if t > 0 { counts_agree(start, input, levels, t - 1) }
 }
 
 proof fn lanes_agree<n>(start: Cascade<n>, input: [i16], levels: [i32], sections: [Section; n]) {
@@ -111,7 +108,6 @@ proof fn lanes_agree<n>(start: Cascade<n>, input: [i16], levels: [i32], sections
   claim start.clipped_in(input) == levels.count(level => to_output(level).is_clipped)
 
   steps_agree(start, input, size)
-  lanes.input_level(start.block(input), size - 2)
   prove every i in 0..size { start.output_at(input, i) == to_output(levels[i]) } by {
     steps_agree(start, input, i + 1)
   }

@@ -14,6 +14,7 @@ spec fn is_beyond(output: Int) -> Bool { 1 << 31 <= output < (1 << 36) - (1 << 3
 spec fn is_flagged(excesses: u64) -> Bool { (excesses >> 32) & 0xf != 0 }
 
 proof fn flags_combine(a: u64, b: u64) {
+  about is_flagged(a | b)
   claim is_flagged(a | b) == (is_flagged(a) or is_flagged(b))
 }
 

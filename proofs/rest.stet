@@ -2,18 +2,7 @@
 
 part of heart_filter
 
-// At rest, a step only counts one more quiet sample.
-proof fn rests_once<n>(filter: Cascade<n>, sample: i16) {
-  require filter.is_at_rest(), Int(sample) * one_count == filter.inputs.last
-
-  spec quiet_samples = (filter.quiet_samples + 1) % samples_before_clearing
-  claim identical(filter.stepped(sample).0, Cascade { ..filter, quiet_samples })
-  claim filter.stepped(sample).1 == Output { sample: 0, is_clipped: false }
-
-  prove every k in 0..n { filter.sum_at(sample, k) == 0 }
-  prove filter.is_quiet_at(sample)
-}
-
+// At rest, each step only counts one more quiet sample.
 proof fn rests<n>(filter: Cascade<n>, held: [i16]) {
   require filter.is_at_rest(),
     every sample in held { Int(sample) * one_count == filter.inputs.last }
@@ -27,8 +16,6 @@ proof fn rests<n>(filter: Cascade<n>, held: [i16]) {
   if held.last() is some(last) {
     earlier = held[..held.size - 1]
     rests(filter, earlier)
-    rests_once(filter.after(earlier), last)
-    prove every i in 0..earlier.size { filter.output_at(held, i) == filter.output_at(earlier, i) }
   }
 }
 

@@ -89,20 +89,11 @@ pub spec fn Block.gives(self, levels: [i32], after: [Section]) -> Bool {
 pub proof fn block_starts(block: Block) {
   claim block.inputs == History { last: block.level(-1, 0), before_last: block.level(-1, -1) }
   claim every k in 0..block.taps.size { block.sections[k] == block.section(k, 0) }
-
-  unfold block.sum(-1, 0)
-  unfold block.sum(-1, -1)
-  prove every k in 0..block.taps.size { block.sections[k] == block.section(k, 0) } by {
-    unfold block.sum(k, 0)
-    unfold block.sum(k, -1)
-  }
 }
 
 pub proof fn input_level(block: Block, at: Int) {
   require 0 <= at < block.samples.size
   claim block.level(-1, at + 1) == Int(block.samples[at]) * one_count
-
-  unfold block.sum(-1, at + 1)
 }
 
 pub proof fn section_steps(block: Block, k: Int, t: Int) {
@@ -112,9 +103,6 @@ pub proof fn section_steps(block: Block, k: Int, t: Int) {
   spec sum = block.sum(k, t + 1)
   claim sum == block.section(k, t).exact_sum(block.taps[k], block.level(k - 1, t + 1), inputs)
   claim is_in_range(sum) and block.section(k, t + 1) == block.section(k, t).after_sum(sum)
-
-  unfold block.sum(k, t + 1)
-  prove block.stays_in_range(k, block.samples.size)
 }
 
 // A lane has section k's coefficients, and the inputs that go before sample t + 1. Those arrive in
@@ -159,7 +147,7 @@ proof fn beyond_is_out_of_range(block: Block, k: Int, t: Int) {
   require 0 <= k < block.taps.size
   claim is_beyond(raw_output(block.sum(k, t))) == not is_in_range(block.sum(k, t))
 
-  prove -(1 << 63) <= block.sum(k, t) < 1 << 63 by { unfold block.sum(k, t) }
+  prove -(1 << 63) <= block.sum(k, t) < 1 << 63
 }
 
 proof fn lane_steps(block: Block, lane: Lane, k: Int, t: Int, x0: Int) {
@@ -168,40 +156,7 @@ proof fn lane_steps(block: Block, lane: Lane, k: Int, t: Int, x0: Int) {
   claim block.feeds(lane.after(x0), k, t + 1)
   claim if block.is_held(lane, k, t) { block.is_held(lane.after(x0), k, t + 1) }
 
-  unfold block.sum(k, t + 1)
   beyond_is_out_of_range(block, k, t - 2)
-}
-
-proof fn lane_joins(block: Block, lane: Lane, k: Int) {
-  require 0 <= k < block.taps.size, block.feeds(lane, k, 0)
-  claim block.feeds(lane.joined_by(block.sections[k]), k, 0)
-  claim block.is_held(lane.joined_by(block.sections[k]), k, 0)
-
-  unfold block.sum(k, 0)
-  unfold block.sum(k, -1)
-}
-
-proof fn lane_stayed_in_range(block: Block, lane: Lane, k: Int, t: Int, size: Int) {
-  require 0 <= k < block.taps.size, block.is_held(lane, k, t), size <= t, not lane.has_saturated()
-  claim block.stays_in_range(k, size)
-
-  beyond_is_out_of_range(block, k, t)
-  beyond_is_out_of_range(block, k, t - 1)
-  beyond_is_out_of_range(block, k, t - 2)
-}
-
-proof fn lanes_start<n, width>(lanes: Lanes<n, width>, block: Block) {
-  require block.taps.size == n
-  require every lane in 0..n {
-    lanes.lane(lane).taps == taps_of(block.taps[n - 1 - lane])
-      and lanes.lane(lane).x1 == raw_output(block.inputs.last * unity)
-      and lanes.lane(lane).x2 == raw_output(block.inputs.before_last * unity)
-  }
-
-  claim lanes.follow(block, 0, 0)
-
-  unfold block.sum(-1, 0)
-  unfold block.sum(-1, -1)
 }
 
 proof fn lanes_join<n, width>(
@@ -219,8 +174,6 @@ proof fn lanes_join<n, width>(
   require 0 <= k < n, steps == k * lag, lane == n - 1 - k, section == block.sections[k]
 
   claim lanes.follow(block, steps, k + 1)
-
-  lane_joins(block, before.lane(lane), k)
 }
 
 // A section has to join on time, since the next lane's inputs start to come from it a step later.
@@ -250,6 +203,7 @@ proof fn lanes_step<n, width>(
     if k == 0 {
       unfold block.sum(-1, steps + 1)
     } else if steps - k * lag >= -2 {
+      // The feeding lane is `lag` samples ahead, so its oldest output is this lane's next input.
       prove block.is_held(before.lane(n - 1 - (k - 1)), k - 1, steps - (k - 1) * lag)
     }
 
@@ -260,8 +214,6 @@ proof fn lanes_step<n, width>(
 proof fn section_is_held<n, width>(lanes: Lanes<n, width>, block: Block, steps: Int, k: Int) {
   require lanes.follow(block, steps, n), 0 <= k < n
   claim lanes.section(n - 1 - k) == block.section(k, steps - k * lag)
-
-  prove block.is_held(lanes.lane(n - 1 - k), k, steps - k * lag)
 }
 
 proof fn all_stayed_in_range<n, width>(lanes: Lanes<n, width>, block: Block) {
@@ -272,11 +224,5 @@ proof fn all_stayed_in_range<n, width>(lanes: Lanes<n, width>, block: Block) {
 
   claim if not lanes.has_saturated() {
     every k in 0..n { block.stays_in_range(k, size) }
-  }
-
-  if not lanes.has_saturated() {
-    prove every k in 0..n { block.stays_in_range(k, size) } by {
-      lane_stayed_in_range(block, lanes.lane(n - 1 - k), k, steps - k * lag, size)
-    }
   }
 }
