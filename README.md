@@ -61,7 +61,7 @@ section blocks.
 
 ## Speed
 `process` runs up to eight sections side by side in vector lanes, and passes over the samples for
-which the filter is at rest. It's tested to give exactly what the *plain loop* does, which calls
+which the filter is at rest. It's proved to give exactly what the *plain loop* does, which calls
 `step` for each sample. That loop still takes chunks of under three samples for each section, longer
 cascades, and any block in which a section may have saturated or the filter is waiting to clear.
 
@@ -78,28 +78,44 @@ These times are from one core of a 3 GHz Xeon. Filters share nothing, so each tr
 A supplied filter is 280 bytes. `process` also uses up to about 10 KB of stack.
 
 ## What's proved
-These hold for any four sections, as in the supplied filters. Other lengths may only be tested.
-- `process` and `step` never panic and allocate nothing, and `process` always finishes.
-- In `step`, nothing wraps. A section's output and rounding error add up to its exact sum, or else
-  its output is the rail on the sum's own side. The final sample is the nearest count to the last
-  section's output, or the rail on its side.
-- In `step`, a filter that's at rest stays so, and gives zeros, until its input changes.
-- In the plain loop, wherever a trace is cut, the chunks give exactly the samples that the whole
-  does, and leave the same filter. So does feeding it a sample at a time.
+These hold for any coefficients and any samples, in a cascade of **one to nine sections**. That
+covers each way through the lanes, and the plain loop that takes all longer cascades. The laws are
+in proved.stet, and the claims that they rest on are at the top of `step` and `process`.
+- **`step` does the arithmetic above.** Each section feeds the next. A section's output and rounding
+  error add up to its exact sum, or else its output is the rail on the sum's own side. A sample is
+  reported as clipped just when a section saturated or the last level didn't fit in 16 bits.
+- **`process` does what `step` would** for each sample in turn. It gives the same samples, counts
+  the same ones as clipped, and leaves the same filter.
+- **Chunks don't matter.** Wherever a trace is cut, the chunks give exactly the samples that the
+  whole does, their counts of clipped samples add up to the whole's, and they leave the same filter.
+- **Nothing wraps.** Each sample from `process` is the nearest count to the last section's exact
+  sum, or else the rail on that sum's side.
+- **Only a quiet filter is cleared.** A sample is *quiet* if the input is silent and every section's
+  output is within 1/16 of a count of zero. Nothing is cleared without 500 quiet samples in a row,
+  and 500 in a row always leave the filter at rest. That the supplied filters get quiet is only
+  tested.
+- **A rest lasts.** A filter that's at rest stays so, gives zeros and clips nothing, until its input
+  changes.
+- `process` and `step` never panic, and `process` always finishes. The compiler checks that they
+  allocate nothing.
+
+Your own claims about a call of `process` can use `after`, `output_at` and `clipped_in`, which say
+what its steps would give. Your `stet prove` then proves them for the length that you use, even if
+that's over nine.
 
 ## What's only tested
-- That `process` gives the same samples, count of clipped samples and filter as the plain loop. The
-  last three rules above hold for `process` only if it does. It's tested on generated traces and
-  sections, and on an hour in the yard.
 - The tolerance, on generated traces, on overloads and on a whole simulated day, where the worst
   error is 0.504. Tests also work out the worst case over all inputs from the impulse responses, in
-  floating point. That takes it that what's cleared would have stayed under 1/16 of a count.
+  floating point. It's 0.597: half a count from the last rounding, 0.034 from the sections'
+  rounding, and 0.063 from all that's ever been cleared.
 - Coming to rest in 10 seconds, and that no supplied section saturates, both on traces and by the
   same kind of worst case.
-- The wiring between sections, the clearing rule and the count of clipped samples, against a plain
-  version of the arithmetic above.
-- The designs' responses. On the simulated horse, 500 µV of hum leaves at most 12, 1,500 µV of drift
-  leaves at most 40, and every beat comes through, from 28 a minute to 240.
-- The speed.
+- The designs' responses, and that one which is accepted is within 2% of its frequency and 4% of its
+  width. On the simulated horse, 500 µV of hum leaves at most 12, 1,500 µV of drift leaves at most
+  40, and every beat comes through, from 28 a minute to 240.
+- The speed, and that a live trace does go through the lanes and a rest is passed over. The proofs
+  would still hold if everything were left to the plain loop.
 
-An unstable section can't be made. Its type checks that, at run time where it isn't proved.
+An unstable section can't be made. Its type checks that, at run time where it isn't proved. Nothing
+but reading the code checks that filtering uses no floating point, though its answers are proved to
+be those of the integer arithmetic above.
