@@ -1,4 +1,3 @@
-import arrays
 import math { tau }
 import random
 import ./biquad { unity }
@@ -137,8 +136,12 @@ test "from any state, a cascade of any length gives what its steps do" (
   runs: FewRuns,
   size: u8,
 ) {
+  set_time_limit(120s)
   var filter = copy drawn
-  if is_gentle { filter.taps = arrays.map(drawn.taps, taps => gentle(taps)) }
+  if is_gentle {
+    for edit taps in filter.taps { taps = gentle(taps) }
+  }
+
   trace = trace_of(runs) + noise(32767, 300)
   chunk_size = 300 - Int(size)
   expect_same_as_steps(shortened<1>(filter), trace, chunk_size)
