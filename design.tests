@@ -97,6 +97,12 @@ test "a design whose frequency would be over 2% out is refused" {
   expect high_pass(0.0238005, 500.0) fails :too_fine  // It would be 2.05% high.
 }
 
+test "a narrow notch that rounding would move off its center is refused" {
+  expect notch(50.0, 0.1, 192_000.0) fails :too_fine  // It would leave 22% of the hum.
+  expect notch(0.05, 0.001, 500.0) fails :too_fine    // It would leave 42%.
+  expect notch(249.97, 0.001, 500.0) fails :too_fine  // It would leave nearly all.
+}
+
 test "a notch is within 2% of its center, where such notches start to be accepted" {
   width = each(0.001, 0.5, 1.0, 4.0, 10.0, 25.0, 60.0, 125.0) / 500.0
   accepted = sweep(4e-5, 1.2e-4).map(center => expect_true_notch(center, width))
