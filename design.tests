@@ -78,11 +78,28 @@ fn sweep(from: F64, to: F64) -> List<F64> {
   List.filled_by(3000, i => from + (to - from) * F64(i) / 3000.0)
 }
 
+// How far an accepted design's gain may be from the exact filter's: where that's meant to be 0 or
+// 1, and on the slopes between.
+const gain_tolerance = 0.02
+const slope_tolerance = 0.03
+
+// The frequency on one side of an exact notch at which its gain is the sine of `phase`.
+fn on_notch_slope(center: F64, width: F64, phase: F64) -> F64 {
+  turn = (phase.tan() * (pi * width).tan()).atan()
+  (((2.0 * pi * center).cos() * turn.cos()).acos() - turn) / (2.0 * pi)
+}
+
 // Returns whether the notch was accepted.
 fn expect_true_notch(center: F64, width: F64) -> Bool {
   taps = notch(center, width, 1.0) catch :too_fine { return false }
   expect is_within(center_of(taps), center, 0.02)
   expect is_within(width_of(taps), width, 0.04)
+  expect gain_at(taps, center, 1.0) <= gain_tolerance
+  for phase in [-1.2, -0.8, -0.4, 0.4, 0.8, 1.2] {
+    gain = gain_at(taps, on_notch_slope(center, width, phase), 1.0)
+    expect (gain - phase.sin().abs()).abs() <= slope_tolerance
+  }
+
   true
 }
 
@@ -103,16 +120,27 @@ test "a narrow notch that rounding would move off its center is refused" {
   expect notch(249.97, 0.001, 500.0) fails :too_fine  // It would leave nearly all.
 }
 
-test "a notch is within 2% of its center, where such notches start to be accepted" {
+test "a notch is true, where low ones start to be accepted" {
   width = each(0.001, 0.5, 1.0, 4.0, 10.0, 25.0, 60.0, 125.0) / 500.0
   accepted = sweep(4e-5, 1.2e-4).map(center => expect_true_notch(center, width))
   expect accepted.has(true) and accepted.has(false)
 }
 
-test "a notch is within 4% of its width, where such notches start to be accepted" {
+test "a notch is true, where narrow ones start to be accepted" {
   center = each(50.0, 125.0, 180.0) / 500.0
   accepted = sweep(5e-9, 5e-8).map(width => expect_true_notch(center, width))
   expect accepted.has(true) and accepted.has(false)
+}
+
+test "a notch is true, where high ones stop being accepted" {
+  width = each(0.001, 0.5, 4.0, 125.0, 240.0) / 500.0
+  accepted = sweep(4e-5, 3e-4).map(gap => expect_true_notch(0.5 - gap, width))
+  expect accepted.has(true) and accepted.has(false)
+}
+
+test "a monitor's notches aren't refused" {
+  center = each(50.0, 60.0) * each(1.0, 2.0, 3.0)
+  expect notch(center, each(0.1, 1.0, 4.0), each(400.0, 500.0, 1000.0, 8000.0)) succeeds
 }
 
 test "a high-pass section is within 2% of its cutoff, where they start to be accepted" {
@@ -128,7 +156,7 @@ fn Frequency.part(self) -> F64 {
   if @from_top { 0.5 - distance } else { distance }
 }
 
-test "any design that's accepted has the frequencies asked for" (hz: Frequency, width: Frequency) {
+test "any design that's accepted is the filter asked for" (hz: Frequency, width: Frequency) {
   _ = expect_true_high_pass(hz.part())
   _ = expect_true_notch(hz.part(), width.part())
 }
