@@ -20,5 +20,6 @@
 - A new filter starts from zero, so an offset in its first samples is a step. That takes a few
   seconds to die away.
 - A design is refused if a frequency isn't between 0 and half the sample rate, or if rounding its
-  coefficients could move a frequency by more than 2%, or a notch's width by 4%.
+  coefficients could move a frequency by more than 2%, or a notch's width by 4%. So is a notch that
+  would leave more than 2% of a tone at its center.
 - In the simulation one count is one microvolt, and a scene always gives the same trace.

@@ -111,8 +111,9 @@ that's over nine.
 - Coming to rest in 10 seconds, and that no supplied section saturates, both on traces and by the
   same kind of worst case.
 - The designs' responses, and that one which is accepted is within 2% of its frequency and 4% of its
-  width. On the simulated horse, 500 µV of hum leaves at most 12, 1,500 µV of drift leaves at most
-  40, and every beat comes through, from 28 a minute to 240.
+  width. A notch leaves at most 2% of a tone at its center.
+- On the simulated horse, 500 µV of hum leaves at most 12, 1,500 µV of drift leaves at most 40, and
+  every beat comes through, from 28 a minute to 240.
 - The speed, and that a live trace does go through the lanes and a rest is passed over. The proofs
   would still hold if everything were left to the plain loop.
 

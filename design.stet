@@ -31,6 +31,9 @@ const least_margin = 26
 // 2%.
 const least_center_margin = 39
 
+// The most of a tone at its center that a notch may leave.
+const largest_gain_error = 0.02
+
 // A Butterworth high-pass section, which is 3 dB down at `cutoff_hz`.
 pub fn high_pass(cutoff_hz: F64, sample_rate_hz: F64) -> Coefficients fails Problem {
   k = half_angle(cutoff_hz, sample_rate_hz).tan()
@@ -53,7 +56,17 @@ pub fn notch(center_hz: F64, width_hz: F64, sample_rate_hz: F64) -> Coefficients
   b0 = to_fixed(gain)
   b1 = to_fixed(-2.0 * angle.cos() * gain)
   if 2 * b0 + b1 < least_center_margin { fail Problem.too_fine }
+
+  // A center that's only a little out can still be beyond the edge of a narrow notch.
+  if notch_gain(b0, b1, angle) > largest_gain_error { fail Problem.too_fine }
   with_margin(b0, b1, b0, b1, 2 * b0 - unity)
+}
+
+// The gain of the notch with these coefficients, for a tone that turns by `angle` in each sample.
+fn notch_gain(b0: Fixed, b1: Fixed, angle: F64) -> F64 {
+  off_center = F64(2 * b0) * angle.cos() + F64(b1)
+  damping = F64(2 * (unity - b0)) * angle.sin()
+  off_center.abs() / off_center.hypot(damping)
 }
 
 // Half of the angle that a tone turns through in one sample.

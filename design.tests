@@ -121,7 +121,7 @@ test "a narrow notch that rounding would move off its center is refused" {
 }
 
 test "a notch is true, where low ones start to be accepted" {
-  width = each(0.001, 0.5, 1.0, 4.0, 10.0, 25.0, 60.0, 125.0) / 500.0
+  width = each(0.5, 1.0, 4.0, 10.0, 25.0, 60.0, 125.0) / 500.0
   accepted = sweep(4e-5, 1.2e-4).map(center => expect_true_notch(center, width))
   expect accepted.has(true) and accepted.has(false)
 }
@@ -133,8 +133,16 @@ test "a notch is true, where narrow ones start to be accepted" {
 }
 
 test "a notch is true, where high ones stop being accepted" {
-  width = each(0.001, 0.5, 4.0, 125.0, 240.0) / 500.0
+  width = each(0.5, 4.0, 125.0, 240.0) / 500.0
   accepted = sweep(4e-5, 3e-4).map(gap => expect_true_notch(0.5 - gap, width))
+  expect accepted.has(true) and accepted.has(false)
+}
+
+test "a very narrow notch is true, though it has to be further from each end of the band" {
+  is_high = each(false, true)
+  gaps = sweep(4e-5, 1.2e-4) + sweep(4e-5, 3e-4) + sweep(3e-4, 4e-3)
+  accepted =
+    gaps.map(gap => expect_true_notch(if is_high { 0.5 - gap } else { gap }, 0.001 / 500.0))
   expect accepted.has(true) and accepted.has(false)
 }
 
