@@ -120,6 +120,11 @@ test "a narrow notch that rounding would move off its center is refused" {
   expect notch(249.97, 0.001, 500.0) fails :too_fine  // It would leave nearly all.
 }
 
+test "a high-pass section that rounding would make too loud or too soft is refused" {
+  expect high_pass(249.97, 500.0) fails :too_fine   // It would be 5% too loud.
+  expect high_pass(249.972, 500.0) fails :too_fine  // It would be 3% too soft.
+}
+
 test "a notch is true, where low ones start to be accepted" {
   width = each(0.5, 1.0, 4.0, 10.0, 25.0, 60.0, 125.0) / 500.0
   accepted = sweep(4e-5, 1.2e-4).map(center => expect_true_notch(center, width))
