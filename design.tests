@@ -106,6 +106,12 @@ fn expect_true_notch(center: F64, width: F64) -> Bool {
 fn expect_true_high_pass(cutoff: F64) -> Bool {
   taps = high_pass(cutoff, 1.0) catch :too_fine { return false }
   expect is_within(cutoff_of(taps), cutoff, 0.02)
+  expect (gain_at(taps, 0.5, 1.0) - 1.0).abs() <= gain_tolerance
+  for ratio in [0.5, 0.85, 1.0, 1.2, 1.5, 2.0] {
+    gain = gain_at(taps, (ratio * (pi * cutoff).tan()).atan() / pi, 1.0)
+    expect (gain - 1.0 / (1.0 + ratio.powi(-4)).sqrt()).abs() <= slope_tolerance
+  }
+
   true
 }
 
@@ -156,8 +162,13 @@ test "a monitor's notches aren't refused" {
   expect notch(center, each(0.1, 1.0, 4.0), each(400.0, 500.0, 1000.0, 8000.0)) succeeds
 }
 
-test "a high-pass section is within 2% of its cutoff, where they start to be accepted" {
+test "a high-pass section is true, where low ones start to be accepted" {
   accepted = sweep(4e-5, 7e-5).map(cutoff => expect_true_high_pass(cutoff))
+  expect accepted.has(true) and accepted.has(false)
+}
+
+test "a high-pass section is true, where high ones stop being accepted" {
+  accepted = sweep(4e-5, 2e-4).map(gap => expect_true_high_pass(0.5 - gap))
   expect accepted.has(true) and accepted.has(false)
 }
 
