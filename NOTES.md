@@ -21,5 +21,6 @@
   seconds to die away.
 - A design is refused if a frequency isn't between 0 and half the sample rate, or if rounding its
   coefficients could move a frequency by more than 2%, or a notch's width by 4%. So is a notch that
-  would leave more than 2% of a tone at its center.
+  would leave more than 2% of a tone at its center, and a high-pass section whose gain at half the
+  sample rate would be over 2% out.
 - In the simulation one count is one microvolt, and a scene always gives the same trace.

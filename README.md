@@ -111,7 +111,8 @@ that's over nine.
 - Coming to rest in 10 seconds, and that no supplied section saturates, both on traces and by the
   same kind of worst case.
 - The designs' responses, and that one which is accepted is within 2% of its frequency and 4% of its
-  width. A notch leaves at most 2% of a tone at its center.
+  width. A notch leaves at most 2% of a tone at its center, and a high-pass section's gain at half
+  the sample rate is within 2% of 1.
 - On the simulated horse, 500 µV of hum leaves at most 12, 1,500 µV of drift leaves at most 40, and
   every beat comes through, from 28 a minute to 240.
 - The speed, and that a live trace does go through the lanes and a rest is passed over. The proofs

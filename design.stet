@@ -31,7 +31,8 @@ const least_margin = 26
 // 2%.
 const least_center_margin = 39
 
-// The most of a tone at its center that a notch may leave.
+// How far a gain may be from 0 at a notch's center, or from 1 at the top of a high-pass section's
+// band.
 const largest_gain_error = 0.02
 
 // A Butterworth high-pass section, which is 3 dB down at `cutoff_hz`.
@@ -44,7 +45,12 @@ pub fn high_pass(cutoff_hz: F64, sample_rate_hz: F64) -> Coefficients fails Prob
 
   // The three are made from one rounded number, so that a constant input cancels exactly.
   b0 = to_fixed(gain)
-  with_margin(b0, -2 * b0, b0, a1, a2)
+  taps = with_margin(b0, -2 * b0, b0, a1, a2)
+
+  // With a cutoff near half the sample rate, b0 is only a few steps.
+  top_gain = F64(4 * b0) / F64(unity - a1 + a2)
+  if (top_gain - 1.0).abs() > largest_gain_error { fail Problem.too_fine }
+  taps
 }
 
 // A notch that removes `center_hz`, and is `width_hz` wide where it's 3 dB down.
