@@ -2,9 +2,16 @@
 
 ## Open questions about the spec
 - **What is "silent"?** A lead that has come off often holds an offset and not zero. So any input
-  that stops changing counts as silence.
+  that stops changing counts as silence. That includes a monitor that's stuck at its rail, which
+  after a few seconds gives zeros and reports no clipping.
 - **What are "the same filters" in floating point?** They're taken to have the same coefficients, so
   the tolerance measures the arithmetic alone. The designs' own responses are checked separately.
+- **Is the tolerance only for the supplied filters?** It's taken to be. After a caller's own section
+  has saturated, later samples can be thousands of counts out without being counted as clipped. The
+  alternative is to count them all until the filter is next at rest.
+- **Should a caller's own filter have to come to rest?** The spec only asks it of the supplied ones,
+  and a notch 0.1 Hz wide may never rest. The alternatives are to refuse such designs, or to work
+  out the level for clearing from each cascade's sections.
 
 ## Rules that must always hold
 1. How I cut a trace into chunks never changes what comes out.

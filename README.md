@@ -44,20 +44,30 @@ three notches, each 4 Hz wide, take out the mains frequency and its second and t
 - **Rest.** Within **10 seconds** of the input going to zero, or sticking at any other value, the
   output and all of the sections' state are exactly zero.
 
-Your own sections clip and chunk in the same way, but the tolerance and the time to rest depend on
-their design. A cutoff of 0.5 Hz is a monitor's, and bends the slow parts of a resting horse's
-beat. To measure those, use `design.high_pass(0.05, 500.0)`, which lets more drift through.
+A cutoff of 0.5 Hz is a monitor's, and bends the slow parts of a resting horse's beat. To measure
+those, use `design.high_pass(0.05, 500.0)`, which lets more drift through.
+
+## Your own sections
+They clip and chunk in the same way, but have no stated tolerance and aren't sure to come to rest.
+
+- **They may never rest,** so put a limit on any wait for `is_at_rest()`. At 500 samples a second, a
+  notch 0.1 Hz wide can keep up an oscillation that's too large to be cleared. At 0.01 Hz wide, it
+  can reach the output as ±1. A stuck input only counts as silence if it's zero or the *first*
+  section blocks it, so put a high-pass section first.
+- **A section that saturates spoils the samples after it too,** until its ringing dies away. Those
+  can be thousands of counts out, and aren't counted as clipped. A section saturates at 16 times
+  full scale.
 
 ## The arithmetic
 A sample is multiplied by 4096, to make a 32-bit *level*. Coefficients have 28 fraction bits. Each
 section adds its five products and its last rounding error in 64 bits, rounds down to a level, keeps
 the new error, and saturates. The last level is rounded to the nearest count, with halves going up,
-and clipped to 16 bits. A sample counts as clipped if that or any saturation changed it.
+and clipped to 16 bits. A sample counts as clipped if that changed it, or a section saturated on it.
 
-Error feedback can leave an oscillation of a few thousandths of a count. So the sections are cleared
-once the input has been silent, and each of their outputs within 256 levels (1/16 of a count) of
-zero, for 500 samples in a row. Silent means unchanged, and either zero or an offset that the first
-section blocks.
+Error feedback can leave an oscillation, which in the supplied filters is a few thousandths of a
+count. So any cascade's sections are cleared once the input has been silent, and each of their
+outputs within 256 levels (1/16 of a count) of zero, for 500 samples in a row. Silent means
+unchanged, and either zero or an offset that the first section blocks.
 
 ## Speed
 `process` runs up to eight sections side by side in vector lanes, and passes over the samples for
@@ -118,6 +128,6 @@ that's over nine.
 - The speed, and that a live trace does go through the lanes and a rest is passed over. The proofs
   would still hold if everything were left to the plain loop.
 
-An unstable section can't be made. Its type checks that, at run time where it isn't proved. Nothing
-but reading the code checks that filtering uses no floating point, though its answers are proved to
-be those of the integer arithmetic above.
+An unstable section can't be made: its type checks that, and an attempt panics. Nothing but reading
+the code checks that filtering uses no floating point, though its answers are proved to be those of
+the integer arithmetic above.
