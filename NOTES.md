@@ -1,33 +1,45 @@
 # Notes
 
 ## Open questions about the spec
-- **What is "silent"?** A lead that has come off often holds an offset and not zero. So any input
-  that stops changing counts as silence. That includes a monitor that's stuck at its rail, which
-  after a few seconds gives zeros and reports no clipping.
-- **What are "the same filters" in floating point?** They're taken to have the same coefficients, so
-  the tolerance measures the arithmetic alone. The designs' own responses are checked separately.
-- **Is the tolerance only for the supplied filters?** It's taken to be. After a caller's own section
-  has saturated, later samples can be thousands of counts out without being counted as clipped. The
-  alternative is to count them all until the filter is next at rest.
-- **Should a caller's own filter have to come to rest?** The spec only asks it of the supplied ones,
-  and a notch 0.1 Hz wide may never rest. The alternatives are to refuse such designs, or to work
-  out the level for clearing from each cascade's sections.
+None.
 
 ## Rules that must always hold
-1. How I cut a trace into chunks never changes what comes out.
+1. How I cut a trace into chunks never changes what comes out: the samples, or a watched filter's
+   marks and totals.
 2. An overload clips. It never wraps round to the other sign, and never stops the monitor.
 3. With the supplied filters, every sample that isn't clipped is within 0.6 of a count of what the
-   same filters give in floating point.
+   same rounded coefficients give in floating point. So is each of a watched filter's settling and
+   good samples, with the floating-point version restarted in the same way.
 4. When the signal stops, the supplied filters come to rest at exactly zero, and stay there until
-   it starts again.
+   it starts again. A watched filter says that it's at rest only if its output will stay zero until
+   the input changes, and always does from the 250th equal sample.
 5. The hum and the drift go, and the heartbeat stays.
-6. Filtering uses only integers, allocates nothing, and clears a day of trace in seconds.
+6. Filtering, watched or not, uses only integers, allocates nothing, and clears a day of trace in
+   seconds. In chunks of 250 or more, a healthy trace takes at most twice as long in a watched
+   filter as in the supplied one.
+7. Once a watched trace is back, its values owe nothing to what came before the loss, or to a steady
+   offset that makes no sample bad.
 
 ## Other rules
-- A new filter starts from zero, so an offset in its first samples is a step. That takes a few
-  seconds to die away.
+- For a filter that isn't watched, input that's stuck at any value is silence, even at a rail.
+- The tolerance and coming to rest are promised only for the supplied filters.
+- A new filter that isn't watched starts from zero, so an offset in its first samples is a step.
+  That takes a few seconds to die away.
 - A design is refused if a frequency isn't between 0 and half the sample rate, or if rounding its
   coefficients could move a frequency by more than 2%, or a notch's width by 4%. So is a notch that
   would leave more than 2% of a tone at its center, and a high-pass section whose gain at half the
   sample rate would be over 2% out.
+- A watched filter refuses a low rail that isn't below the high, or a largest jump under 1. A rail
+  may be beyond 16 bits, and then no sample reaches it.
+- A sample is bad if it's at or beyond a rail, is more than the largest jump from the one before, or
+  is the 250th or later in a run of equal ones. A trace's first sample is never a jump.
+- Bad samples are lost and come out as 0, and so do the first 50 in a row that aren't bad. The
+  supplied filter then restarts at rest on the mean of those 50, with halves going up. Its first 500
+  samples are settling and the rest good, but any that it clips is marked clipped, and still counts
+  toward the 500.
+- A dropout is a bad sample that directly follows at least 550 that weren't bad.
+- A watched filter doesn't say that it's at rest before the 250th equal sample, even if it's new or
+  its input is at a rail.
 - In the simulation one count is one microvolt, and a scene always gives the same trace.
+- A scene's offset is added before the monitor clips. While its lead is off it reads 32,767, and the
+  heart beats on unseen: a reading's `heart` is still the heart's voltage.
