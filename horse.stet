@@ -9,7 +9,10 @@ import ./heart_filter { Mains, sample_rate_hz }
 // A horse rests at 28 to 40, and gallops at up to 240.
 pub type BeatsPerMinute = Int where 20 <= it <= 250
 
-// The sizes of the hum, drift and noise are in microvolts.
+// The lead comes off once `after` samples have been read, and stays off for `samples` more.
+pub data LeadOff { after: Size, samples: Size }
+
+// The sizes of the hum, drift, noise and steady electrode offset are in microvolts.
 pub data Scene {
   beats_per_minute: BeatsPerMinute = 36,
   mains: Mains = :hz50,
@@ -17,9 +20,11 @@ pub data Scene {
   drift: u16 = 1500,
   noise: u16 = 5,
   seed: Int = 0,
+  offset: Int = 0,
+  lead_off: LeadOff? = none,
 }
 
-// One sample, and the part of it that came from the heart.
+// One sample, and the heart's own voltage, which is part of it unless the lead is off.
 pub data Reading { sample: i16, heart: F64 }
 
 // One bump in a beat. Its times are in seconds, at 40 beats a minute or fewer.
@@ -50,6 +55,8 @@ pub fn Horse.fill(edit self, edit samples: [i16]) {
 
 pub fn Horse.read(edit self) -> Reading {
   seconds = F64(@samples_read) / F64(sample_rate_hz)
+  is_lead_off =
+    @scene.lead_off is some(off) and off.after <= @samples_read < off.after + off.samples
   @samples_read += 1
   heart = @beat(seconds)
   microvolts = heart
@@ -57,8 +64,12 @@ pub fn Horse.read(edit self) -> Reading {
     + F64(@scene.drift) * drift_at(seconds)
     + F64(@scene.noise) * @rng.normal()
 
+  // This comes after the heart and the noise have moved on, so that later samples don't change.
+  if is_lead_off { return Reading { sample: 32767, heart } }
+
   // The monitor's converter clips at its rails.
-  Reading { sample: i16(microvolts.round().to_int_clamped(-32768, 32767)), heart }
+  counts = microvolts.round() + F64(@scene.offset)
+  Reading { sample: i16(counts.to_int_clamped(-32768, 32767)), heart }
 }
 
 // Returns the heart's voltage, and moves it on by a sample.

@@ -43,6 +43,19 @@ test "a scene always gives the same trace" (scene: Scene) {
   expect trace(scene, 1) == trace(scene, 1)
 }
 
+test "an offset moves every sample by just that much, as far as a rail" {
+  offset = each(1, 20_000, -7000, 32_000, -32_000, 300_000)
+  moved = trace(Scene {}, 4).map(sample => i16((Int(sample) + offset).clamp(-32768, 32767)))
+  expect trace(Scene { offset }, 4) == moved
+}
+
+test "a lead that's off reads 32,767, and changes no other sample" (scene: Scene) {
+  (after, samples) = each((0, 1), (100, 0), (100, 250), (499, 1000))
+  var expected = trace(Scene { ..scene, lead_off: none }, 1)
+  expected[after..min(after + samples, expected.size)].fill(32767)
+  expect trace(Scene { ..scene, lead_off: LeadOff { after, samples } }, 1) == expected
+}
+
 test "500 microvolts of hum leave at most 12" {
   quiet = Scene { mains: each(Mains.all), hum: 0 }
   expect largest_difference(cleaned(Scene { ..quiet, hum: 500 }), cleaned(quiet)) <= 12
