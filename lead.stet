@@ -1,0 +1,63 @@
+// Judges from the input alone whether the lead is on, and for how long it has been.
+
+must only panic explicitly
+
+// A sample is bad if it's at or beyond a rail, or further than the largest jump from the one
+// before.
+pub data Settings { low_rail: Int = -32768, high_rail: Int = 32767, largest_jump: Int = 8000 }
+
+// It's bad too if it makes a run of this many equal samples.
+pub const stuck_samples = 250
+
+// Of the healthy samples in a row, which are those that aren't bad, the first give the baseline and
+// the next let the filter settle.
+pub const waiting_samples = 50
+pub const settled_samples = waiting_samples + 500
+
+// Each run is only counted as far as it matters. There's no `last` sample while `equal_run` is 0.
+type EqualRun = Int where 0 <= it <= stuck_samples
+type HealthyRun = Int where 0 <= it <= settled_samples
+
+pub type Lead {
+  pub readonly settings: Settings,
+  pub readonly last: i16 = 0,
+  pub readonly equal_run: EqualRun = 0,
+  pub readonly healthy_run: HealthyRun = 0,
+  pub readonly waiting_sum: Int = 0,
+}
+  claim -32768 * min(@healthy_run, waiting_samples) <= @waiting_sum
+  claim @waiting_sum <= 32767 * min(@healthy_run, waiting_samples)
+
+pub fn Lead.new(settings: Settings) -> Lead { Lead { settings } }
+
+// Whether the next sample would be bad.
+pub inline fn Lead.is_bad(self, sample: i16) -> Bool {
+  not (@settings.low_rail < sample < @settings.high_rail)
+    or (@equal_run > 0 and (Int(sample) - Int(@last)).abs() > @settings.largest_jump)
+    or (sample == @last and @equal_run + 1 >= stuck_samples)
+}
+
+// The lead once it has given one more sample.
+pub inline fn Lead.next(self, sample: i16) -> Lead {
+  equal_run = if sample == @last { min(@equal_run + 1, stuck_samples) } else { 1 }
+  if @is_bad(sample) { return Lead { settings: @settings, last: sample, equal_run } }
+
+  Lead {
+    settings: @settings,
+    last: sample,
+    equal_run,
+    healthy_run: min(@healthy_run + 1, settled_samples),
+    waiting_sum: if @is_waiting() { @waiting_sum + sample } else { @waiting_sum },
+  }
+}
+
+pub fn Lead.is_waiting(self) -> Bool { @healthy_run < waiting_samples }
+
+pub fn Lead.is_settled(self) -> Bool { @healthy_run == settled_samples }
+
+pub fn Lead.is_stuck(self) -> Bool { @equal_run == stuck_samples }
+
+// The mean of the samples that were waited for, to the nearest count, with halves going up.
+pub fn Lead.baseline(self) -> i16 {
+  i16((@waiting_sum + waiting_samples / 2).floor_div(waiting_samples))
+}
