@@ -86,6 +86,13 @@ pub fn Cascade.new<n>(taps: [Coefficients; n]) -> Cascade<n> {
   Cascade { taps, inputs: History {}, sections: [Section {}; n], quiet_samples: 0 }
 }
 
+// This filter as it would be if it had come to rest on an offset, which its first section must
+// block.
+internal fn Cascade.resting_on<n>(self, offset: i16) -> Cascade<n> {
+  level = Int(offset) * one_count
+  Cascade { ..Cascade.new(@taps), inputs: History { last: level, before_last: level } }
+}
+
 // Whether nothing is left ringing, so that the output is zero until the input changes.
 pub fn Cascade.is_at_rest<n>(self) -> Bool {
   // Every section is clear, and the last two inputs add nothing to the first one's sum.

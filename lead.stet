@@ -37,6 +37,9 @@ pub inline fn Lead.is_bad(self, sample: i16) -> Bool {
     or (sample == @last and @equal_run + 1 >= stuck_samples)
 }
 
+// Only a trace that had settled can drop out, so a flickering lead counts once.
+pub inline fn Lead.drops_out_at(self, sample: i16) -> Bool { @is_settled() and @is_bad(sample) }
+
 // The lead once it has given one more sample.
 pub inline fn Lead.next(self, sample: i16) -> Lead {
   equal_run = if sample == @last { min(@equal_run + 1, stuck_samples) } else { 1 }

@@ -1,0 +1,159 @@
+import ./horse { Horse, LeadOff, Scene }
+
+data Watched { samples: List<i16>, marks: List<Mark>, totals: Totals }
+
+fn wobble(on: i16, size: Size) -> List<i16> { List.filled_by(size, at => on + i16(10 * (at % 2))) }
+
+fn held(sample: i16, size: Size) -> List<i16> { List.filled(size, sample) }
+
+fn Filter.by_steps(edit self, trace: [i16]) -> Watched {
+  var samples = List<i16>(), marks = List<Mark>()
+  for sample in trace {
+    output = @step(sample)
+    samples.push(output.sample)
+    marks.push(output.mark)
+  }
+
+  Watched { samples, marks, totals: @totals }
+}
+
+fn watch(trace: [i16], settings: Settings = Settings {}) -> Watched {
+  var filter = for_mains(:hz50, settings)
+  filter.by_steps(trace)
+}
+
+// Each stretch of one mark, with the number of its last sample, counting from 1.
+fn Watched.stretches(self) -> List<(Mark, Int)> {
+  var found = List<(Mark, Int)>()
+  for at, mark in @marks {
+    if mark is :lost { expect @samples[at] == 0 }
+    if @marks.get(at + 1) != mark { found.push((mark, at + 1)) }
+  }
+
+  found
+}
+
+test "a recording that starts on an offset is picked up after 50 samples" {
+  watched = watch(wobble(20_000, 1000))
+  expect watched.stretches() == [(:lost, 50), (:settling, 550), (:good, 1000)]
+  expect watched.samples[50..54] == [-5, 5, -5, 5]
+  expect watched.totals == Totals { lost: 50, settling: 500, good: 450 }
+  expect watch(wobble(-7000, 1000)) == watched
+}
+
+test "a baseline of minus a half goes up to 0" {
+  expect watch(List.filled_by(1000, at => i16(at % 2 - 1))).samples[50..54] == [-1, 0, -1, 0]
+}
+
+fn off_for_two_seconds() -> List<i16> { wobble(0, 1000) + held(32767, 1000) + wobble(0, 1000) }
+
+test "a lead at its rail is lost, and so is the jump back" {
+  watched = watch(off_for_two_seconds())
+  expect watched.stretches() == [
+    (:lost, 50),
+    (:settling, 550),
+    (:good, 1000),
+    (:lost, 2051),
+    (:settling, 2551),
+    (:good, 3000),
+  ]
+  expect watched.totals == Totals { lost: 1101, settling: 1000, clipped: 0, good: 899, dropouts: 1 }
+}
+
+test "a stuck input is lost and at rest from its 250th sample" {
+  trace = wobble(0, 1000) + held(5, 1000)
+  watched = watch(trace)
+  expect watched.stretches() == [(:lost, 50), (:settling, 550), (:good, 1249), (:lost, 2000)]
+  expect watched.totals.dropouts == 1
+
+  var filter = for_mains(:hz50)
+  for at, sample in trace + [i16(6)] {
+    _ = filter.step(sample)
+    expect filter.is_at_rest() == (1250 <= at + 1 <= 2000)
+  }
+}
+
+test "249 equal samples lose nothing" {
+  watched = watch(wobble(0, 1000) + held(5, 249) + wobble(0, 751))
+  expect watched.stretches() == [(:lost, 50), (:settling, 550), (:good, 2000)]
+}
+
+test "a jump of 8,000 is allowed, and one of 8,001 isn't" {
+  allowed = watch(wobble(0, 1000) + wobble(8010, 1000))
+  expect allowed.stretches() == [(:lost, 50), (:settling, 550), (:good, 2000)]
+
+  refused = watch(wobble(0, 1000) + wobble(8011, 1000))
+  expect refused.stretches()[2..]
+    == [(:good, 1000), (:lost, 1051), (:settling, 1551), (:good, 2000)]
+  expect refused.totals.dropouts == 1
+}
+
+fn with_spikes(high: i16, low: i16) -> Watched {
+  var trace = wobble(0, 2000)
+  (trace[599], trace[699]) = (high, low)
+  watch(trace, Settings { low_rail: -2048, high_rail: 2047 })
+}
+
+test "a lead that flickers to its own rails is one dropout" {
+  watched = with_spikes(2047, -2048)
+  expect watched.stretches()[2..] == [
+    (:good, 599),
+    (:lost, 650),
+    (:settling, 699),
+    (:lost, 750),
+    (:settling, 1250),
+    (:good, 2000),
+  ]
+  expect watched.totals.dropouts == 1
+
+  inside = with_spikes(2046, -2047)
+  expect inside.stretches() == [(:lost, 50), (:settling, 550), (:good, 2000)]
+  expect inside.totals.dropouts == 0
+}
+
+test "a dropout has to follow 550 healthy samples" {
+  (healthy, dropouts) = each((0, 0), (549, 0), (550, 1), (551, 1))
+  expect watch(wobble(0, healthy) + held(32767, 3)).totals.dropouts == dropouts
+}
+
+test "a swing that the supplied filter clips is marked clipped" {
+  watched = watch(wobble(-30_000, 1000) + wobble(30_000, 1000), Settings { largest_jump: 65535 })
+  expect watched.stretches()[2..] == [(:good, 1000), (:clipped, 1060), (:good, 2000)]
+  expect watched.samples[1000..1061] == held(32767, 60) + [i16(31_160)]
+  expect watched.totals == Totals { lost: 50, settling: 500, clipped: 60, good: 1390 }
+}
+
+test "clipped samples count toward the 500 that settle" {
+  watched = watch(wobble(-30_000, 100) + wobble(30_000, 900), Settings { largest_jump: 65535 })
+  expect watched.stretches()
+    == [(:lost, 50), (:settling, 100), (:clipped, 160), (:settling, 550), (:good, 1000)]
+}
+
+fn recording(scene: Scene, size: Size) -> List<i16> {
+  var racehorse = Horse(scene), samples = held(0, size)
+  racehorse.fill(edit samples)
+  samples
+}
+
+test "a horse's trace is back within 40 counts, 551 samples after its lead is" {
+  scene = Scene { offset: 20_000, lead_off: LeadOff { after: 10_000, samples: 1000 } }
+  watched = watch(recording(scene, 20_000))
+  expect watched.stretches()[2..]
+    == [(:good, 10_000), (:lost, 11_051), (:settling, 11_551), (:good, 20_000)]
+
+  var supplied = heart_filter.for_mains(:hz50), unbroken = recording(Scene {}, 20_000)
+  _ = supplied.process(edit unbroken)
+  for at in 11_551..20_000 {
+    expect (Int(watched.samples[at]) - Int(unbroken[at])).abs() <= 40
+  }
+}
+
+test "rails out of order are refused, and so is a largest jump under 1" {
+  expect for_mains(:hz50, Settings {
+    low_rail: each(100, 101),
+    high_rail: 100,
+  }) fails :rails_out_of_order
+
+  expect for_mains(:hz50, Settings { largest_jump: each(0, -1) }) fails :jump_too_small
+  expect for_mains(:hz60, Settings { low_rail: 99, high_rail: 100, largest_jump: 1 }) succeeds
+}
