@@ -3,6 +3,8 @@ import ./design { Coefficients }
 
 pub data Filtered { samples: List<i16>, clipped: Int }
 
+pub data Output { sample: i16, is_clipped: Bool }
+
 const scale: i128 = 268_435_456  // 2^28
 
 // Both lists have two zeros in front, for the time before the trace began.
@@ -22,8 +24,17 @@ fn is_quiet(first: Coefficients, stages: [Stage]) -> Bool {
 }
 
 pub fn filter(cascade: [Coefficients], samples: [i16]) -> Filtered {
-  var stages = List.filled(cascade.size, Stage {}), filtered = Filtered { samples: [], clipped: 0 }
-  var quiet = 0
+  all = outputs(cascade, 0, samples)
+  Filtered {
+    samples: all.map(output => output.sample),
+    clipped: all.count(output => output.is_clipped),
+  }
+}
+
+// What a cascade gives if it starts at rest on this offset.
+pub fn outputs(cascade: [Coefficients], offset: i16, samples: [i16]) -> List<Output> {
+  var stages = List.filled(cascade.size, Stage {}), filtered = List<Output>(), quiet = 0
+  stages[0].inputs = List.filled(2, i128(offset) * 4096)
   for sample in samples {
     var level = i128(sample) * 4096, is_clipped = false
     for k, taps in cascade {
@@ -51,8 +62,10 @@ pub fn filter(cascade: [Coefficients], samples: [i16]) -> Filtered {
     }
 
     counts = divide_down(level + 2048, 4096)
-    filtered.samples.push(i16(min(max(counts, -32768), 32767)))
-    if is_clipped or counts < -32768 or counts > 32767 { filtered.clipped += 1 }
+    filtered.push(Output {
+      sample: i16(min(max(counts, -32768), 32767)),
+      is_clipped: is_clipped or counts < -32768 or counts > 32767,
+    })
   }
 
   filtered

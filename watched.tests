@@ -1,6 +1,7 @@
+import random
 import ./horse { Horse, LeadOff, Scene }
-
-data Watched { samples: List<i16>, marks: List<Mark>, totals: Totals }
+import ./plain_watched { Watched }
+import ./reference/floating
 
 fn wobble(on: i16, size: Size) -> List<i16> { List.filled_by(size, at => on + i16(10 * (at % 2))) }
 
@@ -156,4 +157,116 @@ test "rails out of order are refused, and so is a largest jump under 1" {
 
   expect for_mains(:hz50, Settings { largest_jump: each(0, -1) }) fails :jump_too_small
   expect for_mains(:hz60, Settings { low_rail: 99, high_rail: 100, largest_jump: 1 }) succeeds
+}
+
+// A trace is drawn in pieces, whose lengths are often near those that the rules turn on.
+type Length = brief(u8) | near_wait(Nudge) | near_stuck(Nudge) | near_settled(Nudge) | long(u8)
+type Nudge = Int where -2 <= it <= 2
+type Piece = live(i16, u8, Length) | stuck(i16, Length) | stuck_on_last(Length) | spike(i16)
+type Pieces = List<Piece> where it.size <= 10
+
+table Watch | settings: Settings {
+  usual     | Settings {}
+  narrow    | Settings { low_rail: -2048, high_rail: 2047, largest_jump: 400 }
+  lenient   | Settings { largest_jump: 65535 }
+}
+
+fn Length.size(self) -> Size {
+  match self {
+    :brief(size) => Int(size)
+    :near_wait(nudge) => 50 + nudge
+    :near_stuck(nudge) => 249 + nudge
+    :near_settled(nudge) => 550 + nudge
+    :long(more) => 600 + Int(more)
+  }
+}
+
+fn trace_of(pieces: [Piece]) -> List<i16> {
+  var trace = List<i16>(), rng = random.new(1)
+  for piece in pieces {
+    trace += match piece {
+      :live(center, spread, length) => List.filled_by(length.size(), _ => {
+        i16((Int(center) + rng.below(Int(spread) + 2)).clamp(-32766, 32765) - rng.below(2))
+      })
+      :stuck(sample, length) => held(sample, length.size())
+      :stuck_on_last(length) => held(trace.last() else 0, length.size())
+      :spike(sample) => held(sample, 1)
+    }
+  }
+
+  trace
+}
+
+test "it agrees with the plain version" (mains: Mains, kind: Watch, pieces: Pieces) {
+  var filter = for_mains(mains, kind.settings)
+  trace = trace_of(pieces)
+  expect filter.by_steps(trace)
+    == plain_watched.watch(heart_filter.for_mains(mains).taps, kind.settings, trace)
+}
+
+test "a restart is a supplied filter that really came to rest on the baseline" (
+  mains: Mains,
+  pieces: Pieces,
+  waited: u8,
+) {
+  (trace, settings) = (trace_of(pieces), Watch.lenient.settings)
+  var filter = for_mains(mains, settings)
+  watched = filter.by_steps(trace)
+  for stretch in plain_watched.stretches(settings, trace) {
+    var supplied = heart_filter.for_mains(mains)
+    var rest = held(stretch.baseline, 5000 + 2 * Int(waited))
+    _ = supplied.process(edit rest)
+    expect supplied.is_at_rest()
+
+    var expected = copy trace[stretch.start..stretch.end]
+    _ = supplied.process(edit expected)
+    expect watched.samples[stretch.start..stretch.end] == expected
+  }
+}
+
+test "settling and good samples are within tolerance" (mains: Mains, kind: Watch, pieces: Pieces) {
+  var filter = for_mains(mains, kind.settings)
+  trace = trace_of(pieces) + wobble(-32_000, 300) + wobble(32_000, 300)
+  watched = filter.by_steps(trace)
+  for stretch in plain_watched.stretches(kind.settings, trace) {
+    var reference = floating.Cascade.new(heart_filter.for_mains(mains).taps)
+    for at in stretch.start..stretch.end {
+      exact = reference.step(F64(trace[at]) - F64(stretch.baseline))
+      if watched.marks[at] is not :clipped {
+        expect (F64(watched.samples[at]) - exact).abs() <= floating.tolerance
+      }
+    }
+  }
+}
+
+test "a trace that's back owes nothing to what came before the loss" (
+  before: Pieces,
+  after: Pieces,
+) {
+  back = [i16(32767)] + trace_of(after) + wobble(300, 700)
+  (whole, alone) = (watch(trace_of(before) + back), watch(back))
+  expect whole.samples.last_items(back.size) == alone.samples
+  expect whole.marks.last_items(back.size) == alone.marks
+}
+
+test "a steady offset that makes no sample bad changes nothing" (pieces: Pieces, offset: i16) {
+  trace = trace_of(pieces).map(sample => sample / 2) + wobble(0, 700)
+  expect watch(trace.map(sample => sample + offset / 2)) == watch(trace)
+}
+
+test "a filter that says it's at rest gives zeros until its input changes" (
+  kind: Watch,
+  pieces: Pieces,
+) {
+  var filter = for_mains(:hz60, kind.settings), was_at_rest = false
+  trace = trace_of(pieces + [Piece.stuck_on_last(:near_settled(0))])
+  for at, sample in trace {
+    output = filter.step(sample)
+    if was_at_rest and sample == trace[at - 1] { expect output.sample == 0 and filter.is_at_rest() }
+    if at >= 249 and trace[at - 249..at].all(earlier => earlier == sample) {
+      expect filter.is_at_rest()
+    }
+
+    was_at_rest = filter.is_at_rest()
+  }
 }

@@ -1,0 +1,63 @@
+// The watched filter written the slow and obvious way, from its ticket. It calls none of the real
+// code, and looks back over the trace where that keeps counts.
+import ./design { Coefficients }
+import ./plain
+import ./watched { Mark, Settings, Totals }
+
+pub data Watched { samples: List<i16>, marks: List<Mark>, totals: Totals }
+
+// The samples from `start` up to `end` follow a wait of 50, and none of them is bad.
+pub data Stretch { start: Int, end: Int, baseline: i16 }
+
+fn is_bad(settings: Settings, trace: [i16], at: Int) -> Bool {
+  sample = Int(trace[at])
+  sample <= settings.low_rail
+    or sample >= settings.high_rail
+    or (at > 0 and (sample - Int(trace[at - 1])).abs() > settings.largest_jump)
+    or (at >= 249 and trace[at - 249..at].all(earlier => earlier == sample))
+}
+
+pub fn stretches(settings: Settings, trace: [i16]) -> List<Stretch> {
+  var found = List<Stretch>(), first = 0
+  for at in 0..=trace.size {
+    if at < trace.size and not is_bad(settings, trace, at) { continue }
+    if at - first >= 50 {
+      mean = trace[first..first + 50].sum(sample => F64(sample)) / 50.0
+      baseline = (mean + 0.5).floor().to_int(-32768, 32767) else panic("a mean is in range")
+      found.push(Stretch { start: first + 50, end: at, baseline: i16(baseline) })
+    }
+
+    first = at + 1
+  }
+
+  found
+}
+
+pub fn watch(cascade: [Coefficients], settings: Settings, trace: [i16]) -> Watched {
+  var samples = List.filled(trace.size, i16(0)), marks = List.filled(trace.size, Mark.lost)
+  var dropouts = 0
+  for stretch in stretches(settings, trace) {
+    for i, output in plain.outputs(cascade, stretch.baseline, trace[stretch.start..stretch.end]) {
+      samples[stretch.start + i] = output.sample
+      marks[stretch.start + i] = if output.is_clipped {
+        :clipped
+      } else if i < 500 {
+        :settling
+      } else {
+        :good
+      }
+    }
+
+    if stretch.end < trace.size and stretch.end - stretch.start >= 500 { dropouts += 1 }
+  }
+
+  totals = Totals {
+    lost: marks.count(mark => mark is :lost),
+    settling: marks.count(mark => mark is :settling),
+    clipped: marks.count(mark => mark is :clipped),
+    good: marks.count(mark => mark is :good),
+    dropouts,
+  }
+
+  Watched { samples, marks, totals }
+}
