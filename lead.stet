@@ -14,6 +14,9 @@ pub const stuck_samples = 250
 pub const waiting_samples = 50
 pub const settled_samples = waiting_samples + 500
 
+// No block is long enough to hide a stuck run in its middle.
+pub const longest_block = stuck_samples
+
 // Each run is only counted as far as it matters. There's no `last` sample while `equal_run` is 0.
 type EqualRun = Int where 0 <= it <= stuck_samples
 type HealthyRun = Int where 0 <= it <= settled_samples
@@ -52,6 +55,40 @@ pub inline fn Lead.next(self, sample: i16) -> Lead {
     healthy_run: min(@healthy_run + 1, settled_samples),
     waiting_sum: if @is_waiting() { @waiting_sum + sample } else { @waiting_sum },
   }
+}
+
+// The lead once it has given all of a block, or none if one of those samples is bad.
+pub simd fn Lead.after_healthy(self, block: [i16]) -> Lead? {
+  require not @is_waiting(), 0 < block.size <= longest_block
+
+  first = block[0]
+  var lowest = first, highest = first, widest: u16 = 0
+  for at in 1..block.size {
+    (sample, before) = (block[at], block[at - 1])
+    (lowest, highest) = (min(lowest, sample), max(highest, sample))
+    widest = max(widest, u16(i32(max(sample, before)) - i32(min(sample, before))))
+  }
+
+  if @is_bad(first) or widest > @settings.largest_jump { return none }
+  if lowest <= @settings.low_rail or highest >= @settings.high_rail { return none }
+
+  last = block[block.size - 1]
+  carried = block.find_where(sample => sample != @last) else block.size
+  trailing = block.size - 1 - (block.find_last_where(sample => sample != last) else -1)
+  if max(@equal_run + carried, trailing) >= stuck_samples { return none }
+
+  Lead {
+    ..self,
+    last,
+    equal_run: if carried == block.size { @equal_run + carried } else { trailing },
+    healthy_run: min(@healthy_run + block.size, settled_samples),
+  }
+}
+
+// The most samples that the next block can have. It has to end where a wait or a settling would.
+pub fn Lead.block_room(self) -> Size {
+  if @is_waiting() { return waiting_samples - @healthy_run }
+  if @is_settled() { longest_block } else { min(settled_samples - @healthy_run, longest_block) }
 }
 
 pub fn Lead.is_waiting(self) -> Bool { @healthy_run < waiting_samples }

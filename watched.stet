@@ -6,7 +6,7 @@ pub module
 must only panic explicitly
 
 import ./heart_filter { Cascade, Mains }
-import ./lead { Lead }
+import ./lead { Lead, longest_block }
 
 pub type Settings = lead.Settings
 
@@ -51,6 +51,71 @@ pub fn for_mains(mains: Mains, settings: Settings = Settings {}) -> Filter fails
 
 // Whether the input has been stuck for 250 samples, so that the output is zero until it changes.
 pub fn Filter.is_at_rest(self) -> Bool { @tracker.lead.is_stuck() }
+
+// Filters the next chunk of the trace in place, for a caller who only wants the totals of its
+// marks.
+pub fn Filter.process(edit self, edit samples: [i16]) {
+  claim never allocates
+  claim never panics except [total_is_full]
+  claim terminates
+
+  var marks = [Mark.lost; longest_block]
+  for at in 0..samples.size by longest_block {
+    size = min(samples.size - at, longest_block)
+    @process_and_mark(edit samples[at..at + size], edit marks[..size])
+  }
+}
+
+// Filters the next chunk of the trace in place, and puts each sample's mark in `marks`.
+pub fn Filter.process_and_mark(edit self, edit samples: [i16], edit marks: [Mark]) {
+  require marks.size == samples.size
+  claim never allocates
+  claim never panics except [total_is_full]
+  claim terminates
+
+  var at: Size = 0
+  while at < samples.size {
+    decreases samples.size - at
+
+    end = min(at + @tracker.lead.block_room(), samples.size)
+    @process_block(edit samples[at..end], edit marks[at..end])
+    at = end
+  }
+}
+
+fn Filter.process_block(edit self, edit samples: [i16], edit marks: [Mark]) {
+  require 0 < samples.size <= @tracker.lead.block_room(), marks.size == samples.size
+
+  mark = unclipped_mark(@tracker.lead)
+  if @tracker.process_healthy(edit samples) {
+    marks.fill(mark)
+    @totals.add(mark, samples.size)
+    return
+  }
+
+  for at, edit sample in samples {
+    output = @step(sample)
+    (sample, marks[at]) = (output.sample, output.mark)
+  }
+}
+
+// Gives a whole block to the cascade. That can't say which samples it clipped, so if any is clipped
+// or lost, this changes nothing and returns false.
+fn Tracker.process_healthy(edit self, edit samples: [i16]) -> Bool {
+  require 0 < samples.size <= longest_block
+
+  if @lead.is_waiting() { return false }
+  next_lead = @lead.after_healthy(samples) else return false
+
+  var cascade = copy @cascade, buffer = [i16(0); longest_block]
+  edit output = buffer[..samples.size]
+  output.copy_from(samples)
+  if cascade.process(edit output) > 0 { return false }
+
+  samples.copy_from(output)
+  self = Tracker { lead: next_lead, cascade }
+  true
+}
 
 // Filters and marks the next sample of the trace.
 pub inline fn Filter.step(edit self, sample: i16) -> Output {

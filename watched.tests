@@ -270,3 +270,74 @@ test "a filter that says it's at rest gives zeros until its input changes" (
     was_at_rest = filter.is_at_rest()
   }
 }
+
+// Feeds a trace in chunks of these sizes, over and over. After each one, both ways of taking a
+// chunk have to agree with `step` on everything.
+fn expect_same_as_steps(fresh: Filter, trace: [i16], sizes: [Size]) {
+  var stepped = copy fresh, marked = copy fresh, unmarked = copy fresh, at = 0
+  while at < trace.size {
+    for size in sizes {
+      input = trace[at..min(at + size, trace.size)]
+      at += input.size
+      expected = stepped.by_steps(input)
+
+      var samples = copy input, marks = List.filled(input.size, Mark.clipped)
+      marked.process_and_mark(edit samples, edit marks)
+      expect Watched { samples, marks, totals: marked.totals } == expected
+
+      var only_samples = copy input
+      unmarked.process(edit only_samples)
+      expect only_samples == expected.samples
+      expect marked == stepped and unmarked == stepped
+    }
+  }
+}
+
+test "chunks of 1, 7 and 250 give the same, with empty ones among them" {
+  sizes = each([0, 1, 0], [7, 0, 7], [250, 0, 0], [1, 7, 250], [0, 3000, 0])
+  expect_same_as_steps(for_mains(:hz50), off_for_two_seconds(), sizes.map(size => Size(size)))
+}
+
+test "chunks of any size give what steps do" (
+  mains: Mains,
+  kind: Watch,
+  pieces: Pieces,
+  lengths: [Length; 3],
+) {
+  sizes = lengths.map(length => length.size()) + [each(Size(1), 10_000)]
+  expect_same_as_steps(for_mains(mains, kind.settings), trace_of(pieces), sizes)
+}
+
+test "a run is stuck at its 250th sample, wherever it falls in a block" {
+  trace = wobble(0, 750 + each(0, 1, 49, 50, 51, 125, 249))
+    + held(5, each(249, 250, 251))
+    + wobble(0, 300)
+  expect_same_as_steps(for_mains(:hz50), trace, [each(Size(100), 250, 2000)])
+}
+
+test "a lone bad sample is found, wherever it falls in a block" {
+  (base, spike) = each((i16(2030), i16(2047)), (-2040, -2048), (0, 400), (0, 411), (0, -401))
+  var trace = wobble(base, 1300)
+  trace[each(750, 751, 765, 766, 767, 900, 992, 998, 999)] = spike
+  expect_same_as_steps(for_mains(:hz50, Watch.narrow.settings), trace, [250])
+}
+
+test "a chunk marks just the samples that were clipped, and not one that only reaches full scale" {
+  (to, clipped) = each((i16(2001), 0), (3432, 1), (5655, 9))
+  (trace, settings) = (wobble(-30_000, 100) + wobble(to, 50), Watch.lenient.settings)
+  watched = watch(trace, settings)
+  expect watched.totals.clipped == clipped
+  expect watched.samples.count(sample => sample == 32767) == clipped + 1
+  expect_same_as_steps(for_mains(:hz50, settings), trace, [trace.size])
+}
+
+// The answers would be the same if whole blocks were never taken, so this sees that they are.
+test "a healthy trace goes to the cascade in whole blocks, even while it settles" {
+  var filter = for_mains(:hz50)
+  var trace = each(recording(Scene {}, 2050), List.filled_by(2050, at => i16(at / 249)))
+  filter.process(edit trace[..50])
+  for at in 50..trace.size by 250 {
+    expect filter.tracker.lead.block_room() == 250
+    expect filter.tracker.process_healthy(edit trace[at..at + 250])
+  }
+}

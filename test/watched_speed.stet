@@ -1,0 +1,73 @@
+// Times healthy traces in the watched filter and in the supplied one, which it may take twice as
+// long as. Each time is the best of many short runs, taken in turn, so a busy machine is fair to
+// both.
+import ../heart_filter { sample_rate_hz }
+import ../horse { Horse, Scene }
+import ../watched { Mark }
+
+type Way = supplied | totals_only | with_marks
+
+const minute = 60 * sample_rate_hz
+
+fn main() -> u8 {
+  // The calm horse's samples are often equal, and the staircase's are as equal as they may be.
+  traces = [
+    ("a resting horse", recording(Scene {})),
+    ("a galloping horse", recording(Scene { beats_per_minute: 240, offset: 20_000 })),
+    ("a calm horse", recording(Scene { hum: 0, drift: 0, noise: 1 })),
+    ("a staircase", List.filled_by(minute, at => i16(at / 249 % 2 * 100))),
+  ]
+
+  var is_right = true
+  for (name, trace) in traces {
+    for chunk_size in [250, 251, 261, 500, 2048, minute] {
+      var best = [1h; 3]
+      for _ in 0..200 {
+        for way in Way.all {
+          best[Int(way)] = min(best[Int(way)], time(way, trace, chunk_size))
+        }
+      }
+
+      [supplied, totals_only, with_marks] = best
+      Console.print(
+        "{name} in chunks of {chunk_size}: {per_sample(supplied)} ns a sample supplied, "
+          + "{per_sample(totals_only)} watched, {per_sample(with_marks)} with marks"
+      )
+      if max(totals_only, with_marks) > supplied * 2 { is_right = false }
+    }
+  }
+
+  if is_right { 0 } else { 1 }
+}
+
+fn recording(scene: Scene) -> List<i16> {
+  var racehorse = Horse(scene), samples = List.filled(minute, i16(0))
+  racehorse.fill(edit samples)
+  samples
+}
+
+fn time(way: Way, trace: [i16], chunk_size: Size) -> Duration {
+  require chunk_size > 0
+
+  var supplied = heart_filter.for_mains(:hz50), filter = watched.for_mains(:hz50)
+  var samples = copy trace, marks = List.filled(trace.size, Mark.lost)
+  start = Clock.monotonic()
+  for at in 0..samples.size by chunk_size {
+    end = min(at + chunk_size, samples.size)
+    match way {
+      :supplied => _ = supplied.process(edit samples[at..end])
+      :totals_only => filter.process(edit samples[at..end])
+      :with_marks => filter.process_and_mark(edit samples[at..end], edit marks[at..end])
+    }
+  }
+
+  taken = Clock.monotonic() - start
+  if way is not :supplied and filter.totals.good != trace.size - 550 {
+    panic("the trace isn't healthy")
+  }
+
+  if samples == trace { panic("the trace wasn't filtered") }
+  taken
+}
+
+fn per_sample(taken: Duration) -> Text { (taken.float_seconds() * 1e9 / F64(minute)).to_fixed(2) }
