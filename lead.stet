@@ -2,6 +2,8 @@
 
 must only panic explicitly
 
+part proofs/healthy
+
 // A sample is bad if it's at or beyond a rail, or further than the largest jump from the one
 // before.
 pub data Settings { low_rail: Int = -32768, high_rail: Int = 32767, largest_jump: Int = 8000 }
@@ -60,10 +62,14 @@ pub inline fn Lead.next(self, sample: i16) -> Lead {
 // The lead once it has given all of a block, or none if one of those samples is bad.
 pub simd fn Lead.after_healthy(self, block: [i16]) -> Lead? {
   require not @is_waiting(), 0 < block.size <= longest_block
+  claim if result is some(end) { @is_healthy_through(block) and end == @after(block) }
 
   first = block[0]
   var lowest = first, highest = first, widest: u16 = 0
   for at in 1..block.size {
+    invariant every i in 0..at { lowest <= block[i] <= highest }
+    invariant every i in 1..at { (Int(block[i]) - Int(block[i - 1])).abs() <= widest }
+
     (sample, before) = (block[at], block[at - 1])
     (lowest, highest) = (min(lowest, sample), max(highest, sample))
     widest = max(widest, u16(i32(max(sample, before)) - i32(min(sample, before))))
@@ -77,6 +83,7 @@ pub simd fn Lead.after_healthy(self, block: [i16]) -> Lead? {
   trailing = block.size - 1 - (block.find_last_where(sample => sample != last) else -1)
   if max(@equal_run + carried, trailing) >= stuck_samples { return none }
 
+  proof stays_healthy(self, block, carried, trailing, block.size)
   Lead {
     ..self,
     last,
@@ -100,4 +107,15 @@ pub fn Lead.is_stuck(self) -> Bool { @equal_run == stuck_samples }
 // The mean of the samples that were waited for, to the nearest count, with halves going up.
 pub fn Lead.baseline(self) -> i16 {
   i16((@waiting_sum + waiting_samples / 2).floor_div(waiting_samples))
+}
+
+// The lead once it has given these samples, one at a time.
+pub spec fn Lead.after(self, samples: [i16]) -> Lead {
+  last = samples.last() else return self
+  @after(samples[..samples.size - 1]).next(last)
+}
+
+// Whether none of them would be bad.
+pub spec fn Lead.is_healthy_through(self, samples: [i16]) -> Bool {
+  every i in 0..samples.size { not @after(samples[..i]).is_bad(samples[i]) }
 }

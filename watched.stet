@@ -5,6 +5,8 @@ pub module
 
 must only panic explicitly
 
+part proofs/watched_chunks
+
 import ./heart_filter { Cascade, Mains }
 import ./lead { Lead, longest_block }
 
@@ -59,10 +61,20 @@ pub fn Filter.process(edit self, edit samples: [i16]) {
   claim never panics except [total_is_full]
   claim terminates
 
-  var marks = [Mark.lost; longest_block]
-  for at in 0..samples.size by longest_block {
-    size = min(samples.size - at, longest_block)
-    @process_and_mark(edit samples[at..at + size], edit marks[..size])
+  // A chunk gives just what its samples would one at a time.
+  spec start = (old self).state()
+  spec input = old samples
+  claim start.has_filtered(input, samples, input.size, @state())
+
+  var marks = [Mark.lost; longest_block], at: Size = 0
+  while at < samples.size {
+    decreases samples.size - at
+    invariant start.has_filtered(input, samples, at, @state())
+
+    end = min(at + longest_block, samples.size)
+    proof carries_on(start, input, at, end)
+    @process_and_mark(edit samples[at..end], edit marks[..end - at])
+    at = end
   }
 }
 
@@ -73,11 +85,19 @@ pub fn Filter.process_and_mark(edit self, edit samples: [i16], edit marks: [Mark
   claim never panics except [total_is_full]
   claim terminates
 
+  spec start = (old self).state()
+  spec input = old samples
+  claim start.has_filtered(input, samples, input.size, @state())
+  claim start.has_marked(input, marks, input.size)
+
   var at: Size = 0
   while at < samples.size {
     decreases samples.size - at
+    invariant start.has_filtered(input, samples, at, @state())
+    invariant start.has_marked(input, marks, at)
 
     end = min(at + @tracker.lead.block_room(), samples.size)
+    proof carries_on(start, input, at, end)
     @process_block(edit samples[at..end], edit marks[at..end])
     at = end
   }
@@ -85,15 +105,24 @@ pub fn Filter.process_and_mark(edit self, edit samples: [i16], edit marks: [Mark
 
 fn Filter.process_block(edit self, edit samples: [i16], edit marks: [Mark]) {
   require 0 < samples.size <= @tracker.lead.block_room(), marks.size == samples.size
+  spec start = (old self).state()
+  spec input = old samples
+  claim start.has_filtered(input, samples, input.size, @state())
+  claim start.has_marked(input, marks, input.size)
 
   mark = unclipped_mark(@tracker.lead)
   if @tracker.process_healthy(edit samples) {
+    proof block_agrees(start, input, input.size)
     marks.fill(mark)
     @totals.add(mark, samples.size)
     return
   }
 
   for at, edit sample in samples {
+    invariant @state() == start.after(input[..at])
+    invariant every i in 0..at { samples[i] == start.output_at(input, i).sample }
+    invariant start.has_marked(input, marks, at)
+
     output = @step(sample)
     (sample, marks[at]) = (output.sample, output.mark)
   }
@@ -103,6 +132,16 @@ fn Filter.process_block(edit self, edit samples: [i16], edit marks: [Mark]) {
 // or lost, this changes nothing and returns false.
 fn Tracker.process_healthy(edit self, edit samples: [i16]) -> Bool {
   require 0 < samples.size <= longest_block
+  spec start = old self
+  spec input = old samples
+  claim if result {
+    not start.lead.is_waiting()
+      and start.lead.is_healthy_through(input)
+      and @lead == start.lead.after(input)
+      and start.cascade.filters(input, samples, 0, @cascade)
+  } else {
+    self == start and samples == input
+  }
 
   if @lead.is_waiting() { return false }
   next_lead = @lead.after_healthy(samples) else return false
@@ -121,6 +160,8 @@ fn Tracker.process_healthy(edit self, edit samples: [i16]) -> Bool {
 pub inline fn Filter.step(edit self, sample: i16) -> Output {
   claim never allocates
   claim never panics except [total_is_full]
+  claim @state() == (old self).state().next(sample)
+  claim result == (old @tracker).stepped(sample).1
 
   if @tracker.lead.drops_out_at(sample) { @totals.dropouts = plus(@totals.dropouts, 1) }
   output = @tracker.step(sample)
@@ -160,4 +201,61 @@ inline fn plus(total: Int, count: Size) -> Int { total.checked_add(count) else t
 
 fn total_is_full() -> never {
   panic("a total takes over 500 million years of trace to fill")
+}
+
+// A filter as the claims see it, with totals that have no limit.
+internal spec data State { tracker: Tracker, totals: ExactTotals }
+internal spec data ExactTotals { lost: Int, settling: Int, clipped: Int, good: Int, dropouts: Int }
+
+internal spec fn Filter.state(self) -> State {
+  Totals { lost, settling, clipped, good, dropouts } = @totals
+  State { tracker: @tracker, totals: ExactTotals { lost, settling, clipped, good, dropouts } }
+}
+
+// `step` as a function of values, since a claim can't make a call that edits.
+fn Tracker.stepped(self, sample: i16) -> (Tracker, Output) {
+  var next = self
+  output = next.step(sample)
+  (next, output)
+}
+
+// Each sample adds one to the total for its own mark, and to no other.
+spec fn State.next(self, sample: i16) -> State {
+  (tracker, output) = @tracker.stepped(sample)
+  totals = ExactTotals {
+    lost: @totals.lost + Int(output.mark is :lost),
+    settling: @totals.settling + Int(output.mark is :settling),
+    clipped: @totals.clipped + Int(output.mark is :clipped),
+    good: @totals.good + Int(output.mark is :good),
+    dropouts: @totals.dropouts + Int(@tracker.lead.drops_out_at(sample)),
+  }
+
+  State { tracker, totals }
+}
+
+// The filter once it has been given these samples, one at a time.
+internal spec fn State.after(self, samples: [i16]) -> State {
+  last = samples.last() else return self
+  @after(samples[..samples.size - 1]).next(last)
+}
+
+// What it gives for the sample at position i.
+internal spec fn State.output_at(self, samples: [i16], i: Int) -> Output {
+  require 0 <= i < samples.size
+
+  @after(samples[..i]).tracker.stepped(samples[i]).1
+}
+
+// Whether `samples` is the input with its first `done` samples filtered, and they leave it as
+// `now`.
+spec fn State.has_filtered(self, input: [i16], samples: [i16], done: Int, now: State) -> Bool {
+  0 <= done <= input.size == samples.size
+    and (every i in 0..done { samples[i] == @output_at(input, i).sample })
+    and (every i in done..input.size { samples[i] == input[i] })
+    and now == @after(input[..done])
+}
+
+spec fn State.has_marked(self, input: [i16], marks: [Mark], done: Int) -> Bool {
+  0 <= done <= input.size == marks.size
+    and every i in 0..done { marks[i] == @output_at(input, i).mark }
 }
