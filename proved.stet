@@ -6,6 +6,9 @@ import ./heart_filter { Cascade }
 // then lists the filter's invariants as not proved.
 import ./horse
 
+// A release only looks for laws from this file.
+import ./proved_watched
+
 // A law is only proved for the lengths that are named here. The lanes take each of 1 to 8 sections
 // in its own way, and leave all longer cascades to the plain loop, as they do 9.
 pub fn laws_hold_for_each_length(trace: [i16], cut: Size, section: Coefficients) {

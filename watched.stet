@@ -5,7 +5,7 @@ pub module
 
 must only panic explicitly
 
-part proofs/watched_chunks
+part proofs/watched_chunks, proofs/watched_rules
 
 import ./heart_filter { Cascade, Mains }
 import ./lead { Lead, longest_block }
@@ -44,6 +44,8 @@ type Tracker { lead: Lead, cascade: Cascade<4> }
 
 // The watched filter for a stable with this mains.
 pub fn for_mains(mains: Mains, settings: Settings = Settings {}) -> Filter fails Problem {
+  claim fails == (settings.low_rail >= settings.high_rail or settings.largest_jump < 1)
+
   if settings.low_rail >= settings.high_rail { fail Problem.rails_out_of_order }
   if settings.largest_jump < 1 { fail Problem.jump_too_small }
 
