@@ -5,7 +5,7 @@ pub module
 
 must only panic explicitly
 
-part proofs/blocks, proofs/chunks, proofs/rest
+part proofs/blocks, proofs/chunks, proofs/offset, proofs/rest
 
 import ./biquad { fraction_bits, is_in_range, one_count }
 import ./design { Coefficients }

@@ -81,3 +81,64 @@ pub fn a_rest_lasts(filter: Filter, sample: i16) -> Bool {
   output = fed.step(sample)
   output.sample == 0 and fed.is_at_rest()
 }
+
+// The rules restart with `resting_on`. That gives just what a supplied filter does once any trace
+// has really brought it to rest on the same value.
+pub proof fn a_restart_is_a_rest(mains: Mains, lead_in: [i16], trace: [i16], i: Int) {
+  require lead_in.size > 0, 0 <= i < trace.size
+
+  spec supplied = heart_filter.for_mains(mains)
+  spec rested = supplied.after(lead_in)
+  spec restarted = supplied.resting_on(lead_in[lead_in.size - 1])
+  claim if rested.is_at_rest() { restarted.output_at(trace, i) == rested.output_at(trace, i) }
+
+  heart_filter.keeps_taps(supplied, lead_in)
+  if rested.is_at_rest() {
+    heart_filter.ignores_shift(restarted, rested, trace, trace, 0, i)
+  }
+}
+
+// Two traces come back at `a_first` and `b_first`, and are then healthy and the same but for an
+// offset. Whatever came before, the rules give them the same values and marks.
+pub proof fn the_past_and_the_offset_are_forgotten(
+  mains: Mains,
+  settings: Settings,
+  a: [i16],
+  b: [i16],
+  a_first: Int,
+  b_first: Int,
+  offset: Int,
+  i: Int,
+) {
+  require 0 <= i, 0 <= a_first < a.size - i, 0 <= b_first < b.size - i
+  require rules.healthy_before(settings, a, a_first + i + 1) == i + 1
+  require rules.healthy_before(settings, b, b_first + i + 1) == i + 1
+  require every j in 0..i + 1 { Int(b[b_first + j]) == Int(a[a_first + j]) + offset }
+
+  spec supplied = heart_filter.for_mains(mains)
+  claim rules.output_at(supplied, settings, a, a_first + i)
+    == rules.output_at(supplied, settings, b, b_first + i)
+
+  if i >= 50 {
+    sum_shifts(a[a_first..], b[b_first..], offset, 50)
+
+    // Halves go the same way on both sides of zero, so the baseline moves with the offset.
+    prove Int(rules.baseline(b, b_first)) == Int(rules.baseline(a, a_first)) + offset
+    heart_filter.ignores_shift(
+      supplied.resting_on(rules.baseline(a, a_first)),
+      supplied.resting_on(rules.baseline(b, b_first)),
+      a[a_first + 50..],
+      b[b_first + 50..],
+      offset,
+      i - 50,
+    )
+  }
+}
+
+proof fn sum_shifts(a: [i16], b: [i16], offset: Int, size: Int) {
+  require 0 <= size <= min(a.size, b.size), every j in 0..size { Int(b[j]) == Int(a[j]) + offset }
+  decreases size
+  claim b[..size].sum() == a[..size].sum() + size * offset
+
+  if size > 0 { sum_shifts(a, b, offset, size - 1) }
+}
