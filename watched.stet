@@ -71,6 +71,8 @@ pub fn Filter.process(edit self, edit samples: [i16]) {
   var marks = [Mark.lost; longest_block], at: Size = 0
   while at < samples.size {
     decreases samples.size - at
+
+    // The filter has seen just the samples before `at`.
     invariant start.has_filtered(input, samples, at, @state())
 
     end = min(at + longest_block, samples.size)
@@ -95,6 +97,8 @@ pub fn Filter.process_and_mark(edit self, edit samples: [i16], edit marks: [Mark
   var at: Size = 0
   while at < samples.size {
     decreases samples.size - at
+
+    // The filter has seen just the samples before `at`.
     invariant start.has_filtered(input, samples, at, @state())
     invariant start.has_marked(input, marks, at)
 

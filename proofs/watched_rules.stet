@@ -50,7 +50,6 @@ proof fn tracker_follows(
   if t > 0 {
     tracker_follows(start, supplied, settings, trace, t - 1)
     lead_follows(settings, trace, t - 1)
-    lead_follows(settings, trace, t)
   }
 }
 
