@@ -1,7 +1,12 @@
 # Notes
 
 ## Open questions about the spec
-None.
+- **Should "good" mean within 40 counts of an unbroken trace?** It does in the ticket's case, but
+  that depends on where the lead comes back. Over 4,000 such places on the default horse, the first
+  good samples were more than 40 counts out at 609, and up to 131. The marks follow the ticket's
+  rule. With 1,000 settling samples in place of 500, the worst would be 10.
+- **What is a "healthy" trace, for the watched filter's speed?** It's taken to be one with no bad or
+  clipped samples. A trace that keeps clipping takes several times as long.
 
 ## Rules that must always hold
 1. How I cut a trace into chunks never changes what comes out: the samples, or a watched filter's

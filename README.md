@@ -3,6 +3,11 @@ A fixed-point biquad cascade that clears mains hum and baseline wander from a ra
 trace, and comes to rest when the signal stops. Filtering uses only integers and allocates nothing.
 A day of trace, 43.2 million samples, takes about an eighth of a second on one core.
 
+For a live horse, whose electrodes can come loose, choose [the watched filter](#the-watched-filter),
+which says when the lead is off. Choose the supplied filter that's shown first if you want every
+sample filtered as it is, as for a trace that you know is sound or one that's simulated without
+noise.
+
 Add it to your program with `stet add DIR stable/heart_filter`, where DIR is this folder.
 
 ```stet
@@ -29,10 +34,65 @@ fn main() {
 | `filter.is_at_rest()` | Says whether nothing is left ringing. If so, the output is zero until the input changes. |
 | `Cascade.new(taps)` | Makes a filter from an array of your own sections. |
 | `design.high_pass(cutoff_hz, sample_rate_hz)`, `design.notch(center_hz, width_hz, sample_rate_hz)` | Design a section, or fail if it can't be made accurately. |
-| `Horse.new(scene)`, then `fill` or `read` | Simulates a horse, with the heart rate, hum, drift and noise of a `horse.Scene`. |
+| `Horse.new(scene)`, then `fill` or `read` | Simulates a horse, with the heart rate, hum, drift, noise and electrode `offset` of a `horse.Scene`. With `lead_off: LeadOff { after: 10_000, samples: 1000 }`, samples 10,001 to 11,000 read 32,767. |
 
-The demo draws a trace before and after filtering: `stet build demo/main.stet -o tmp/demo && tmp/demo`.
-To time it on your machine, build and run bench/yard.stet or bench/odd.stet in the same way.
+The demo draws a trace before and after filtering, and then a dropout and the recovery:
+`stet build demo/main.stet -o tmp/demo && tmp/demo`. To time the filters on your machine, build and
+run bench/yard.stet, bench/odd.stet or test/watched_speed.stet in the same way.
+
+## The watched filter
+To a supplied filter, a lead that's off fades to a flat line, like a stopped heart, and a large
+offset spoils nearly three seconds with no warning. The watched filter is a supplied filter that
+marks every sample, and picks the trace up a tenth of a second after the lead is back.
+
+```stet
+import stable/heart_filter/horse { Horse, LeadOff, Scene }
+import stable/heart_filter/watched { Mark }
+
+fn main() {
+  var racehorse = Horse(Scene { offset: 20_000, lead_off: LeadOff { after: 2000, samples: 500 } })
+  var filter = watched.for_mains(:hz50)
+  var chunk = [i16(0); 250], marks = [Mark.lost; 250]
+  for _ in 0..20 {
+    racehorse.fill(edit chunk)
+    filter.process_and_mark(edit chunk, edit marks)
+    for at, sample in chunk { Console.print("{sample} {marks[at]}") }
+  }
+
+  Log.line("{filter.totals.lost} samples lost, dropouts: {filter.totals.dropouts}")
+}
+```
+
+| Call | What it does |
+|-|-|
+| `watched.for_mains(mains)` | Makes a watched filter. Use one for each trace. |
+| `watched.for_mains(mains, watched.Settings { low_rail: -2048, high_rail: 2047, largest_jump: 500 })` | The same for another monitor. The defaults are -32,768, 32,767 and 8,000. It fails if the low rail isn't below the high, or the largest jump is under 1. |
+| `filter.process_and_mark(edit samples, edit marks)` | Filters a chunk of any size in place, and fills in `marks`, which has to be as long. |
+| `filter.process(edit samples)` | The same, if you only want the totals. |
+| `filter.step(sample)` | Filters one sample, and returns its `sample` and `mark`. |
+| `filter.totals` | Has the numbers of `lost`, `settling`, `clipped` and `good` samples so far, and of `dropouts`. |
+| `filter.is_at_rest()` | Says whether the last 250 samples were equal. If so, the output is zero until the input changes. |
+
+An input sample is *bad* if it's at or beyond a rail, is more than the largest jump from the one
+before, or is the 250th or later in a run of equal ones. A simulated trace with no noise can trip
+that last rule. At the start, and after each bad sample, the filter waits for 50 in a row that
+aren't bad. Their mean, to the nearest count with halves going up, is the *baseline*. Until the next
+bad sample, the output is then that of a supplied filter that had been at rest on the baseline.
+
+| Mark | Which samples get it |
+|-|-|
+| `:lost` | Bad ones, and those that it waits for. They come out as 0. |
+| `:settling` | The first 500 after a wait. |
+| `:good` | The rest. |
+| `:clipped` | Any that would be settling or good, but that the supplied filter clips. |
+
+A *dropout* is a bad sample that directly follows at least 550 that weren't, so a flickering lead
+counts once.
+
+Settling and good samples are within 0.6 of a count of the floating-point version, restarted in the
+same way. But a restart takes more than 500 samples to die away completely, above all if the wait
+fell on a beat. On the simulated horse, the first good samples were up to 131 counts from what an
+unbroken trace gave, and a second later up to 10.
 
 ## The supplied filters
 They're for 500 samples a second. A 0.5 Hz Butterworth high-pass section takes out the drift. Then
@@ -87,6 +147,10 @@ These times are from one core of a 3 GHz Xeon. Filters share nothing, so each tr
 
 A supplied filter is 280 bytes. `process` also uses up to about 10 KB of stack.
 
+In chunks of 250 or more, a healthy trace takes 1.1 to 1.25 times as long in the watched filter,
+with or without marks. It works in blocks of up to 250 samples, and a block that has a lost or a
+clipped sample goes a sample at a time.
+
 ## What's proved
 These hold for any coefficients and any samples, in a cascade of **one to nine sections**. That
 covers each way through the lanes, and the plain loop that takes all longer cascades. The laws are
@@ -113,6 +177,22 @@ Your own claims about a call of `process` can use `after`, `output_at` and `clip
 what its steps would give. Your `stet prove` then proves them for the length that you use, even if
 that's over nine.
 
+These hold for **the watched filter**, with either mains, any settings and any samples. Its rules
+are written out in rules.stet, and the laws are in proved_watched.stet.
+- **It follows the rules above.** It refuses just the settings that they say. Each sample's value
+  and mark are what the rules give for the trace so far, and the totals count those marks and the
+  dropouts.
+- **A restart is a real rest.** It gives exactly what a supplied filter does once any trace has
+  brought it to rest on the baseline. So nothing wraps.
+- **The past and the offset are forgotten.** If two traces come back the same but for a steady
+  offset, they get the same values and marks until either has a bad sample, whatever came before.
+- **Chunks don't matter.** A chunk gives what `step` would for each sample. Wherever a trace is cut,
+  and whether or not marks are kept, the samples, marks and totals are the same.
+- **Rest.** It says that it's at rest just from the 250th equal sample, and then gives zeros until
+  its input changes.
+- Its calls always finish, and the compiler checks that they allocate nothing. They only panic if
+  `marks` is the wrong length, or if a total would overflow, which takes 500 million years of trace.
+
 ## What's only tested
 - The tolerance, on generated traces, on overloads and on a whole simulated day, where the worst
   error is 0.504. Tests also work out the worst case over all inputs from the impulse responses, in
@@ -127,6 +207,9 @@ that's over nine.
   every beat comes through, from 28 a minute to 240.
 - The speed, and that a live trace does go through the lanes and a rest is passed over. The proofs
   would still hold if everything were left to the plain loop.
+- The watched filter's tolerance, on generated traces and on a day in the yard, where the worst
+  error is 0.508. Its speed is tested too, against the limit of twice the supplied filter's time.
+- The simulated horse's offset, and its lead coming off.
 
 An unstable section can't be made: its type checks that, and an attempt panics. Nothing but reading
 the code checks that filtering uses no floating point, though its answers are proved to be those of

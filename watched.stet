@@ -178,6 +178,8 @@ pub inline fn Filter.step(edit self, sample: i16) -> Output {
 inline fn Tracker.step(edit self, sample: i16) -> Output {
   before = @lead
   @lead = before.next(sample)
+
+  // A bad sample starts a wait. The sample that ends one is lost too, and restarts the cascade.
   if before.is_waiting() or @lead.is_waiting() {
     if not @lead.is_waiting() { @cascade = @cascade.resting_on(@lead.baseline()) }
     return Output { sample: 0, mark: :lost }
