@@ -249,9 +249,18 @@ test "a trace that's back owes nothing to what came before the loss" (
   expect whole.marks.last_items(back.size) == alone.marks
 }
 
-test "a steady offset that makes no sample bad changes nothing" (pieces: Pieces, offset: i16) {
+// These are all the offsets that keep any trace of half scale off the rails.
+type Offset = i16 where -16383 <= it <= 16383
+
+test "a steady offset that makes no sample bad changes nothing" (pieces: Pieces, offset: Offset) {
   trace = trace_of(pieces).map(sample => sample / 2) + wobble(0, 700)
-  expect watch(trace.map(sample => sample + offset / 2)) == watch(trace)
+  expect watch(trace.map(sample => sample + offset)) == watch(trace)
+}
+
+test "an offset that takes samples to a rail does lose them" {
+  trace = held(-16384, 249) + wobble(0, 700)
+  expect watch(trace).stretches()[..3] == [(:lost, 50), (:settling, 249), (:lost, 300)]
+  expect watch(trace.map(sample => sample - 16384)).stretches()[0] == (:lost, 300)
 }
 
 test "a filter that says it's at rest gives zeros until its input changes" (
