@@ -1,12 +1,9 @@
 # Notes
 
 ## Open questions about the spec
-- **Should "good" mean within 40 counts of an unbroken trace?** It does in the ticket's case, but
-  that depends on where the lead comes back. Over 4,000 such places on the default horse, the first
-  good samples were more than 40 counts out at 609, and up to 131. The marks follow the ticket's
-  rule. With 1,000 settling samples in place of 500, the worst would be 10.
-- **What is a "healthy" trace, for the watched filter's speed?** It's taken to be one with no bad or
-  clipped samples. A trace that keeps clipping takes several times as long.
+- **May turning over change a mark?** It does in one case. A settling or good sample of exactly
+  -32,768 has no opposite in 16 bits, so it comes out as 32,767. That can be about 1.5 counts from
+  the floating-point version, so to keep rule 3 it's marked and counted as clipped.
 
 ## Rules that must always hold
 1. How I cut a trace into chunks never changes what comes out: the samples, or a watched filter's
@@ -14,16 +11,20 @@
 2. An overload clips. It never wraps round to the other sign, and never stops the monitor.
 3. With the supplied filters, every sample that isn't clipped is within 0.6 of a count of what the
    same rounded coefficients give in floating point. So is each of a watched filter's settling and
-   good samples, with the floating-point version restarted in the same way.
+   good samples, with the floating-point version restarted and turned over in the same way.
 4. When the signal stops, the supplied filters come to rest at exactly zero, and stay there until
    it starts again. A watched filter says that it's at rest only if its output will stay zero until
    the input changes, and always does from the 250th equal sample.
 5. The hum and the drift go, and the heartbeat stays.
 6. Filtering, watched or not, uses only integers, allocates nothing, and clears a day of trace in
-   seconds. In chunks of 250 or more, a healthy trace takes at most twice as long in a watched
-   filter as in the supplied one.
+   seconds. In chunks of 250 or more, a trace with no bad or clipped samples takes at most twice as
+   long in a watched filter as in the supplied one.
 7. Once a watched trace is back, its values owe nothing to what came before the loss, or to a steady
    offset that makes no sample bad.
+8. Turning a watched filter over, or back, never loses a sample, restarts the filter or counts as a
+   dropout.
+9. While a watched filter isn't turned over, its samples and marks are exactly those of one that
+   never was.
 
 ## Other rules
 - For a filter that isn't watched, input that's stuck at any value is silence, even at a rail.
@@ -42,9 +43,14 @@
   supplied filter then restarts at rest on the mean of those 50, with halves going up. Its first 500
   samples are settling and the rest good, but any that it clips is marked clipped, and still counts
   toward the 500.
+- "Good" promises nothing about how near an unbroken trace a sample is.
 - A dropout is a bad sample that directly follows at least 550 that weren't bad.
 - A watched filter doesn't say that it's at rest before the 250th equal sample, even if it's new or
   its input is at a rail.
+- A new watched filter isn't turned over. The switch applies from the next sample, and stays as it's
+  set through any loss and restart. The rails, the jumps and the baseline go by the input as given.
+- While it's turned over, each sample comes out with the opposite sign, so one that was clipped to
+  32,767 is -32,767. But -32,768 comes out as 32,767, and is always marked clipped.
 - In the simulation one count is one microvolt, and a scene always gives the same trace.
 - A scene's offset is added before the monitor clips. While its lead is off it reads 32,767, and the
   heart beats on unseen: a reading's `heart` is still the heart's voltage.
