@@ -40,7 +40,8 @@ pub data Totals {
 pub type Filter { tracker: Tracker, pub readonly totals: Totals }
 
 // All that decides a filter's samples and marks. The cascade is stale while the lead is waiting.
-type Tracker { lead: Lead, cascade: Cascade<4> }
+// Only the output is ever turned over, so the lead and the cascade know nothing of the switch.
+type Tracker { lead: Lead, cascade: Cascade<4>, is_turned_over: Bool = false }
 
 // The watched filter for a stable with this mains.
 pub fn for_mains(mains: Mains, settings: Settings = Settings {}) -> Filter fails Problem {
@@ -55,6 +56,20 @@ pub fn for_mains(mains: Mains, settings: Settings = Settings {}) -> Filter fails
 
 // Whether the input has been stuck for 250 samples, so that the output is zero until it changes.
 pub fn Filter.is_at_rest(self) -> Bool { @tracker.lead.is_stuck() }
+
+// Whether samples come out with the opposite sign.
+pub fn Filter.is_turned_over(self) -> Bool { @tracker.is_turned_over }
+
+// Turns the output over, or back, from the next sample on. It's for leads that have been swapped.
+pub fn Filter.set_turned_over(edit self, is_turned_over: Bool) {
+  claim never allocates
+  claim never panics
+  claim @is_turned_over() == is_turned_over
+  claim @totals == old @totals and @is_at_rest() == (old self).is_at_rest()
+  claim if is_turned_over == (old self).is_turned_over() { identical(self, old self) }
+
+  @tracker.is_turned_over = is_turned_over
+}
 
 // Filters the next chunk of the trace in place, for a caller who only wants the totals of its
 // marks.
@@ -144,7 +159,10 @@ fn Tracker.process_healthy(edit self, edit samples: [i16]) -> Bool {
     not start.lead.is_waiting()
       and start.lead.is_healthy_through(input)
       and @lead == start.lead.after(input)
-      and start.cascade.filters(input, samples, 0, @cascade)
+      and @is_turned_over == start.is_turned_over
+      and @cascade == start.cascade.after(input)
+      and start.cascade.clipped_in(input) == 0
+      and every i in 0..input.size { samples[i] == start.signed_output_at(input, i) }
   } else {
     self == start and samples == input
   }
@@ -156,9 +174,21 @@ fn Tracker.process_healthy(edit self, edit samples: [i16]) -> Bool {
   edit output = buffer[..samples.size]
   output.copy_from(samples)
   if cascade.process(edit output) > 0 { return false }
+  if @is_turned_over and not turn_block_over(edit output) { return false }
 
   samples.copy_from(output)
-  self = Tracker { lead: next_lead, cascade }
+  (@lead, @cascade) = (next_lead, cascade)
+  true
+}
+
+// Gives each sample the opposite sign, or returns false if that would clip one.
+simd fn turn_block_over(edit samples: [i16]) -> Bool {
+  claim if result {
+    every i in 0..samples.size { Int(samples[i]) == -Int((old samples)[i]) }
+  }
+
+  if samples.has(i16.min_value()) { return false }
+  for edit sample in samples { sample = -sample }
   true
 }
 
@@ -185,11 +215,19 @@ inline fn Tracker.step(edit self, sample: i16) -> Output {
     return Output { sample: 0, mark: :lost }
   }
 
-  output = @cascade.step(sample)
-  Output {
-    sample: output.sample,
-    mark: if output.is_clipped { :clipped } else { unclipped_mark(before) },
+  filtered = @cascade.step(sample)
+  output = Output {
+    sample: filtered.sample,
+    mark: if filtered.is_clipped { :clipped } else { unclipped_mark(before) },
   }
+
+  if @is_turned_over { output.turned_over() } else { output }
+}
+
+// The lowest sample has no opposite in 16 bits, so turning it over clips it.
+inline fn Output.turned_over(self) -> Output {
+  if @sample == i16.min_value() { return Output { sample: i16.max_value(), mark: :clipped } }
+  Output { sample: -@sample, mark: @mark }
 }
 
 fn unclipped_mark(before: Lead) -> Mark {
@@ -225,6 +263,14 @@ fn Tracker.stepped(self, sample: i16) -> (Tracker, Output) {
   var next = self
   output = next.step(sample)
   (next, output)
+}
+
+// What the cascade alone gives for the sample at position i, with the switch's sign.
+spec fn Tracker.signed_output_at(self, samples: [i16], i: Int) -> Int {
+  require 0 <= i < samples.size
+
+  sample = Int(@cascade.output_at(samples, i).sample)
+  if @is_turned_over { -sample } else { sample }
 }
 
 // Each sample adds one to the total for its own mark, and to no other.

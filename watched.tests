@@ -343,10 +343,104 @@ test "a chunk marks just the samples that were clipped, and not one that only re
 // The answers would be the same if whole blocks were never taken, so this sees that they are.
 test "a healthy trace goes to the cascade in whole blocks, even while it settles" {
   var filter = for_mains(:hz50)
+  filter.set_turned_over(each(false, true))
   var trace = each(recording(Scene {}, 2050), List.filled_by(2050, at => i16(at / 249)))
   filter.process(edit trace[..50])
   for at in 50..trace.size by 250 {
     expect filter.tracker.lead.block_room() == 250
     expect filter.tracker.process_healthy(edit trace[at..at + 250])
   }
+}
+
+fn turned_filter(settings: Settings = Settings {}) -> Filter {
+  var filter = for_mains(:hz50, settings)
+  filter.set_turned_over(true)
+  filter
+}
+
+fn watch_turned(trace: [i16], settings: Settings = Settings {}) -> Watched {
+  var filter = turned_filter(settings)
+  filter.by_steps(trace)
+}
+
+test "a filter that's turned over gives the opposite sign, however often it's told to" {
+  var filter = for_mains(:hz50)
+  expect not filter.is_turned_over()
+  for _ in 0..each(1, 2) { filter.set_turned_over(true) }
+  expect filter.is_turned_over()
+
+  watched = filter.by_steps(wobble(20_000, 1000))
+  expect watched.stretches() == [(:lost, 50), (:settling, 550), (:good, 1000)]
+  expect watched.samples[50..54] == [5, -5, 5, -5]
+}
+
+test "turned over, the baseline still goes by the input" {
+  expect watch_turned(List.filled_by(1000, at => i16(at % 2 - 1))).samples[50..54] == [1, 0, 1, 0]
+}
+
+test "the switch applies from the next sample, and loses nothing" {
+  trace = wobble(0, 1000) + wobble(1000, 1000)
+  var filter = for_mains(:hz50)
+  before = filter.by_steps(trace[..1002])
+  filter.set_turned_over(true)
+  during = filter.by_steps(trace[1002..1100])
+  filter.set_turned_over(false)
+  after = filter.by_steps(trace[1100..])
+
+  samples = before.samples + during.samples + after.samples
+  expect samples[1000..1004] == [919, 884, -927, -941]
+  expect samples[1098..1102] == [-317, -319, 291, 293]
+  expect (before.marks + during.marks + after.marks)[550..].all(mark => mark is :good)
+  expect filter.totals == Totals { lost: 50, settling: 500, good: 1450 }
+  expect not filter.is_turned_over()
+}
+
+test "a filter stays turned over through a loss, in steps or in chunks" {
+  var filter = turned_filter()
+  watched = filter.by_steps(off_for_two_seconds())
+  expect watched.stretches()[2..4] == [(:good, 1000), (:lost, 2051)]
+  expect watched.samples[2051..2055] == [-5, 5, -5, 5]
+  expect watched.totals == Totals { lost: 1101, settling: 1000, clipped: 0, good: 899, dropouts: 1 }
+  expect filter.is_turned_over()
+  expect_same_as_steps(turned_filter(), off_for_two_seconds(), [each(Size(7), 250)])
+}
+
+test "turned over, the rails still go by the input" {
+  var trace = wobble(2000, 2000)
+  trace[999] = 4095
+  watched = watch_turned(trace, Settings { low_rail: 0, high_rail: 4095 })
+  expect watched.stretches()[1..4] == [(:settling, 550), (:good, 999), (:lost, 1050)]
+  expect watched.samples[1050..1054] == [5, -5, 5, -5]
+  expect watched.totals.dropouts == 1
+}
+
+test "a horse whose leads are swapped comes out the right way up" {
+  trace = recording(Scene {}, 20_000)
+  (upright, turned) = (watch(trace), watch_turned(trace.map(sample => -sample)))
+  expect turned.marks == upright.marks
+  for at, sample in turned.samples { expect (Int(sample) - Int(upright.samples[at])).abs() <= 1 }
+
+  expect turned.stretches() == [(:lost, 50), (:settling, 550), (:good, 20_000)]
+  expect turned.samples[550..].min() == -1802 and turned.samples[550..].max() == 644
+}
+
+test "turned over, an overload has the opposite sign and never wraps" {
+  (from, clipped_to) = each((i16(30_000), i16(32767)), (-30_000, -32767))
+  (trace, settings) = (wobble(from, 1000) + wobble(-from, 1000), Watch.lenient.settings)
+  watched = watch_turned(trace, settings)
+  expect watched.stretches()[2..] == [(:good, 1000), (:clipped, 1060), (:good, 2000)]
+  expect watched.samples[1000..1060] == held(clipped_to, 60)
+  expect_same_as_steps(turned_filter(settings), trace, [250])
+}
+
+test "a dip that only reaches full scale is clipped by being turned over" {
+  (lead_in, mark) = each((100, Mark.settling), (1000, :good))
+  (trace, settings) = (wobble(30_000, lead_in) + wobble(-1992, 50), Watch.lenient.settings)
+  (upright, turned) = (watch(trace, settings), watch_turned(trace, settings))
+
+  dip = lead_in + 8
+  expect upright.samples[dip] == -32768 and upright.marks[dip] == mark
+  expect turned.samples[dip] == 32767 and turned.marks[dip] is :clipped
+  expect upright.totals.clipped == 0 and turned.totals.clipped == 1
+  expect_same_as_steps(turned_filter(settings), trace, [each(Size(1), 7, 250)])
 }
