@@ -33,13 +33,15 @@ pub fn stretches(settings: Settings, trace: [i16]) -> List<Stretch> {
   found
 }
 
-pub fn watch(cascade: [Coefficients], settings: Settings, trace: [i16]) -> Watched {
+// `turned` says, for each sample, whether the filter is turned over when it comes.
+pub fn watch(cascade: [Coefficients], settings: Settings, trace: [i16], turned: [Bool]) -> Watched {
   var samples = List.filled(trace.size, i16(0)), marks = List.filled(trace.size, Mark.lost)
   var dropouts = 0
   for stretch in stretches(settings, trace) {
     for i, output in plain.outputs(cascade, stretch.baseline, trace[stretch.start..stretch.end]) {
-      samples[stretch.start + i] = output.sample
-      marks[stretch.start + i] = if output.is_clipped {
+      wanted = Int(output.sample) * (if turned[stretch.start + i] { -1 } else { 1 })
+      samples[stretch.start + i] = i16(min(wanted, 32767))
+      marks[stretch.start + i] = if output.is_clipped or wanted > 32767 {
         :clipped
       } else if i < 500 {
         :settling

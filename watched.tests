@@ -200,8 +200,32 @@ fn trace_of(pieces: [Piece]) -> List<i16> {
 test "it agrees with the plain version" (mains: Mains, kind: Watch, pieces: Pieces) {
   var filter = for_mains(mains, kind.settings)
   trace = trace_of(pieces)
+  never_turned = List.filled(trace.size, false)
   expect filter.by_steps(trace)
-    == plain_watched.watch(heart_filter.for_mains(mains).taps, kind.settings, trace)
+    == plain_watched.watch(heart_filter.for_mains(mains).taps, kind.settings, trace, never_turned)
+}
+
+test "it agrees with the plain version, however the switch is set between chunks" (
+  mains: Mains,
+  kind: Watch,
+  pieces: Pieces,
+  chunks: [(Length, Bool); 5],
+) {
+  trace = trace_of(pieces) + wobble(30_000, 300) + wobble(-30_000, 300) + wobble(0, 700)
+  var filter = for_mains(mains, kind.settings), turned = List<Bool>()
+  var samples = copy trace, marks = List.filled(trace.size, Mark.lost)
+  while turned.size < trace.size {
+    for (length, is_turned_over) in chunks {
+      (at, end) = (turned.size, min(turned.size + 1 + length.size(), trace.size))
+      filter.set_turned_over(is_turned_over)
+      filter.process_and_mark(edit samples[at..end], edit marks[at..end])
+      expect filter.is_turned_over() == is_turned_over
+      turned.grow_to(end, is_turned_over)
+    }
+  }
+
+  expect Watched { samples, marks, totals: filter.totals }
+    == plain_watched.watch(heart_filter.for_mains(mains).taps, kind.settings, trace, turned)
 }
 
 test "a restart is a supplied filter that really came to rest on the baseline" (
@@ -226,12 +250,14 @@ test "a restart is a supplied filter that really came to rest on the baseline" (
 
 test "settling and good samples are within tolerance" (mains: Mains, kind: Watch, pieces: Pieces) {
   var filter = for_mains(mains, kind.settings)
+  sign = each(1.0, -1.0)
+  filter.set_turned_over(sign < 0.0)
   trace = trace_of(pieces) + wobble(-32_000, 300) + wobble(32_000, 300)
   watched = filter.by_steps(trace)
   for stretch in plain_watched.stretches(kind.settings, trace) {
     var reference = floating.Cascade.new(heart_filter.for_mains(mains).taps)
     for at in stretch.start..stretch.end {
-      exact = reference.step(F64(trace[at]) - F64(stretch.baseline))
+      exact = sign * reference.step(F64(trace[at]) - F64(stretch.baseline))
       if watched.marks[at] is not :clipped {
         expect (F64(watched.samples[at]) - exact).abs() <= floating.tolerance
       }
@@ -314,7 +340,9 @@ test "chunks of any size give what steps do" (
   lengths: [Length; 3],
 ) {
   sizes = lengths.map(length => length.size()) + [each(Size(1), 10_000)]
-  expect_same_as_steps(for_mains(mains, kind.settings), trace_of(pieces), sizes)
+  var filter = for_mains(mains, kind.settings)
+  filter.set_turned_over(each(false, true))
+  expect_same_as_steps(filter, trace_of(pieces), sizes)
 }
 
 test "a run is stuck at its 250th sample, wherever it falls in a block" {
