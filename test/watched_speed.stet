@@ -5,7 +5,7 @@ import ../heart_filter { sample_rate_hz }
 import ../horse { Horse, Scene }
 import ../watched { Mark }
 
-type Way = supplied | totals_only | with_marks
+type Way = supplied | totals_only | with_marks | turned_over | turned_over_with_marks
 
 const minute = 60 * sample_rate_hz
 
@@ -21,19 +21,20 @@ fn main() -> u8 {
   var is_right = true
   for (name, trace) in traces {
     for chunk_size in [250, 251, 261, 500, 2048, minute] {
-      var best = [1h; 3]
+      var best = [1h; 5]
       for _ in 0..200 {
         for way in Way.all {
           best[Int(way)] = min(best[Int(way)], time(way, trace, chunk_size))
         }
       }
 
-      [supplied, totals_only, with_marks] = best
+      [supplied, totals_only, with_marks, turned_over, turned_over_with_marks] = best
       Console.print(
         "{name} in chunks of {chunk_size}: {per_sample(supplied)} ns a sample supplied, "
-          + "{per_sample(totals_only)} watched, {per_sample(with_marks)} with marks"
+          + "{per_sample(totals_only)} watched, {per_sample(with_marks)} with marks, "
+          + "{per_sample(turned_over)} and {per_sample(turned_over_with_marks)} turned over"
       )
-      if max(totals_only, with_marks) > supplied * 2 { is_right = false }
+      if best.any(taken => taken > supplied * 2) { is_right = false }
     }
   }
 
@@ -50,14 +51,16 @@ fn time(way: Way, trace: [i16], chunk_size: Size) -> Duration {
   require chunk_size > 0
 
   var supplied = heart_filter.for_mains(:hz50), filter = watched.for_mains(:hz50)
+  filter.set_turned_over(way is :turned_over | :turned_over_with_marks)
   var samples = copy trace, marks = List.filled(trace.size, Mark.lost)
   start = Clock.monotonic()
   for at in 0..samples.size by chunk_size {
     end = min(at + chunk_size, samples.size)
     match way {
       :supplied => _ = supplied.process(edit samples[at..end])
-      :totals_only => filter.process(edit samples[at..end])
-      :with_marks => filter.process_and_mark(edit samples[at..end], edit marks[at..end])
+      :totals_only | :turned_over => filter.process(edit samples[at..end])
+      :with_marks | :turned_over_with_marks =>
+        filter.process_and_mark(edit samples[at..end], edit marks[at..end])
     }
   }
 
