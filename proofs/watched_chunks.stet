@@ -24,12 +24,14 @@ proof fn block_agrees(start: State, input: [i16], t: Int) {
 
   require 0 <= t <= input.size <= lead.block_room(), not lead.is_waiting()
   require lead.is_healthy_through(input), cascade.clipped_in(input[..t]) == 0
+  require every i in 0..t { start.tracker.signed_output_at(input, i) <= 32767 }
   decreases t
 
   spec now = start.after(input[..t])
   claim now.tracker.lead == lead.after(input[..t])
   claim now.tracker.lead.healthy_run == min(lead.healthy_run + t, 550)
   claim now.tracker.cascade == cascade.after(input[..t])
+  claim now.tracker.is_turned_over == start.tracker.is_turned_over
   claim now.totals == ExactTotals {
     ..start.totals,
     settling: start.totals.settling + (if mark is :settling { t } else { 0 }),
@@ -37,7 +39,8 @@ proof fn block_agrees(start: State, input: [i16], t: Int) {
   }
 
   claim every i in 0..t {
-    start.output_at(input, i) == Output { sample: cascade.output_at(input, i).sample, mark }
+    output = start.output_at(input, i)
+    output.sample == start.tracker.signed_output_at(input, i) and output.mark == mark
   }
 
   if t > 0 { block_agrees(start, input, t - 1) }

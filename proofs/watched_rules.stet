@@ -41,7 +41,7 @@ proof fn tracker_follows(
   spec now = start.after(trace[..t])
   spec first = t - healthy_before(settings, trace, t)
   claim now.tracker.lead == Lead.new(settings).after(trace[..t])
-  claim now.tracker.cascade.taps == supplied.taps
+  claim now.tracker.cascade.taps == supplied.taps and not now.tracker.is_turned_over
   claim now.totals.dropouts == dropouts_before(settings, trace, t)
   claim if first + 50 <= t {
     now.tracker.cascade == supplied.resting_on(baseline(trace, first)).after(trace[first + 50..t])
