@@ -82,6 +82,52 @@ pub fn a_rest_lasts(filter: Filter, sample: i16) -> Bool {
   output.sample == 0 and fed.is_at_rest()
 }
 
+// However the switch is set before each sample, that sample is what a filter that's never turned
+// over gives, or else that turned over. The switch stays as it's set.
+pub fn the_switch_only_turns_samples(filter: Filter, trace: [(i16, Bool)]) -> ProofOnly<Bool> {
+  require not filter.is_turned_over()
+  claim result
+
+  var switched = copy filter, never_turned = copy filter
+  spec var holds = true
+  for (sample, is_turned_over) in trace {
+    invariant holds and switched.is_in_step_with(never_turned) and not never_turned.is_turned_over()
+
+    switched.set_turned_over(is_turned_over)
+    (output, upright) = (switched.step(sample), never_turned.step(sample))
+    spec holds = holds
+      and output == (if is_turned_over { rules.turned_over(upright) } else { upright })
+      and switched.is_turned_over() == is_turned_over
+  }
+
+  proof_only(holds)
+}
+
+// Nor does using it ever lose a sample, add a dropout or change when the filter is at rest. A
+// sample that's turned over never wraps, and keeps its exact size unless it's marked clipped.
+pub fn the_switch_does_no_harm(filter: Filter, trace: [(i16, Bool)]) -> Bool {
+  require not filter.is_turned_over()
+  claim result
+
+  var switched = copy filter, never_turned = copy filter
+  for (sample, is_turned_over) in trace {
+    invariant switched.is_in_step_with(never_turned) and not never_turned.is_turned_over()
+    invariant switched.totals.lost == never_turned.totals.lost
+    invariant switched.totals.dropouts == never_turned.totals.dropouts
+
+    switched.set_turned_over(is_turned_over)
+    (output, upright) = (switched.step(sample), never_turned.step(sample))
+    (value, upright_value) = (Int(output.sample), Int(upright.sample))
+    if (output.mark is :lost) != (upright.mark is :lost) { return false }
+    if switched.is_at_rest() != never_turned.is_at_rest() { return false }
+    if is_turned_over and value.sign() != -upright_value.sign() { return false }
+    if output.mark is not :clipped and value.abs() != upright_value.abs() { return false }
+  }
+
+  switched.totals.lost == never_turned.totals.lost
+    and switched.totals.dropouts == never_turned.totals.dropouts
+}
+
 // The rules restart with `resting_on`. That gives just what a supplied filter does once any trace
 // has really brought it to rest on the same value.
 pub proof fn a_restart_is_a_rest(mains: Mains, lead_in: [i16], trace: [i16], i: Int) {

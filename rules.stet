@@ -55,3 +55,12 @@ pub spec fn output_at(supplied: Cascade<4>, settings: Settings, trace: [i16], i:
   mark: Mark = if output.is_clipped { :clipped } else if healthy < 550 { :settling } else { :good }
   Output { sample: output.sample, mark }
 }
+
+// What it has to give instead while it's turned over. An opposite that doesn't fit is clipped.
+pub spec fn turned_over(upright: Output) -> Output {
+  opposite = -Int(upright.sample)
+  Output {
+    sample: i16(min(opposite, 32767)),
+    mark: if opposite > 32767 { :clipped } else { upright.mark },
+  }
+}

@@ -46,6 +46,7 @@ type Tracker { lead: Lead, cascade: Cascade<4>, is_turned_over: Bool = false }
 // The watched filter for a stable with this mains.
 pub fn for_mains(mains: Mains, settings: Settings = Settings {}) -> Filter fails Problem {
   claim fails == (settings.low_rail >= settings.high_rail or settings.largest_jump < 1)
+  claim if succeeds { not result.is_turned_over() }
 
   if settings.low_rail >= settings.high_rail { fail Problem.rails_out_of_order }
   if settings.largest_jump < 1 { fail Problem.jump_too_small }
@@ -256,6 +257,11 @@ internal spec data ExactTotals { lost: Int, settling: Int, clipped: Int, good: I
 internal spec fn Filter.state(self) -> State {
   Totals { lost, settling, clipped, good, dropouts } = @totals
   State { tracker: @tracker, totals: ExactTotals { lost, settling, clipped, good, dropouts } }
+}
+
+// Whether two filters differ at most in their switches and their totals.
+internal spec fn Filter.is_in_step_with(self, other: Filter) -> Bool {
+  @tracker.lead == other.tracker.lead and @tracker.cascade == other.tracker.cascade
 }
 
 // `step` as a function of values, since a claim can't make a call that edits.
