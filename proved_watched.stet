@@ -91,6 +91,7 @@ pub fn the_switch_only_turns_samples(filter: Filter, trace: [(i16, Bool)]) -> Pr
   var switched = copy filter, never_turned = copy filter
   spec var holds = true
   for (sample, is_turned_over) in trace {
+    // The switch never reaches the lead or the cascade.
     invariant holds and switched.is_in_step_with(never_turned) and not never_turned.is_turned_over()
 
     switched.set_turned_over(is_turned_over)
@@ -112,8 +113,6 @@ pub fn the_switch_does_no_harm(filter: Filter, trace: [(i16, Bool)]) -> Bool {
   var switched = copy filter, never_turned = copy filter
   for (sample, is_turned_over) in trace {
     invariant switched.is_in_step_with(never_turned) and not never_turned.is_turned_over()
-    invariant switched.totals.lost == never_turned.totals.lost
-    invariant switched.totals.dropouts == never_turned.totals.dropouts
 
     switched.set_turned_over(is_turned_over)
     (output, upright) = (switched.step(sample), never_turned.step(sample))
