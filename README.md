@@ -70,6 +70,8 @@ fn main() {
 | `filter.process_and_mark(edit samples, edit marks)` | Filters a chunk of any size in place, and fills in `marks`, which has to be as long. |
 | `filter.process(edit samples)` | The same, if you only want the totals. |
 | `filter.step(sample)` | Filters one sample, and returns its `sample` and `mark`. |
+| `filter.set_turned_over(true)` or `false` | Turns the output over, or back, from the next sample. |
+| `filter.is_turned_over()` | Says which way it's set. A new filter isn't turned over. |
 | `filter.totals` | Has the numbers of `lost`, `settling`, `clipped` and `good` samples so far, and of `dropouts`. |
 | `filter.is_at_rest()` | Says whether the last 250 samples were equal. If so, the output is zero until the input changes. |
 
@@ -84,15 +86,43 @@ bad sample, the output is then that of a supplied filter that had been at rest o
 | `:lost` | Bad ones, and those that it waits for. They come out as 0. |
 | `:settling` | The first 500 after a wait. |
 | `:good` | The rest. |
-| `:clipped` | Any that would be settling or good, but that the supplied filter clips. |
+| `:clipped` | Any that would be settling or good, but that the supplied filter clips, or that's too low to turn over. |
 
 A *dropout* is a bad sample that directly follows at least 550 that weren't, so a flickering lead
 counts once.
 
-Settling and good samples are within 0.6 of a count of the floating-point version, restarted in the
-same way. But a restart takes more than 500 samples to die away completely, above all if the wait
-fell on a beat. On the simulated horse, the first good samples were up to 131 counts from what an
-unbroken trace gave, and a second later up to 10.
+Settling and good samples are within 0.6 of a count of the floating-point version, restarted and
+turned over in the same way. But a restart takes more than 500 samples to die away completely, above
+all if the wait fell on a beat. On the simulated horse, the first good samples were up to 131 counts
+from what an unbroken trace gave, and a second later up to 10.
+
+### If the leads are swapped
+With the electrodes on the wrong way round, every beat is upside down. You can turn the filter over,
+or back, between any two samples or chunks. Nothing is lost, and the filter doesn't restart.
+
+```stet
+import stable/heart_filter/horse { Horse }
+import stable/heart_filter/watched
+
+fn main() {
+  var racehorse = Horse.new(), filter = watched.for_mains(:hz50)
+  var chunk = [i16(0); 500]
+  for second in 0..20 {
+    racehorse.fill(edit chunk)
+    for edit sample in chunk { sample = -sample }  // The leads are swapped.
+    if second == 10 { filter.set_turned_over(true) }  // From here on, the beats point up.
+    filter.process(edit chunk)
+    for sample in chunk { Console.print("{sample}") }
+  }
+}
+```
+
+While it's turned over, each sample comes out with the opposite sign, and lost ones are still 0. It
+stays that way until you set it again, through any loss and restart. The rails, the jumps and the
+baseline still go by the input as the monitor gave it.
+
+An output of -32,768 has no opposite in 16 bits. Turned over, it comes out as 32,767, and is marked
+and counted as clipped. No other mark changes.
 
 ## The supplied filters
 They're for 500 samples a second. A 0.5 Hz Butterworth high-pass section takes out the drift. Then
@@ -147,9 +177,9 @@ These times are from one core of a 3 GHz Xeon. Filters share nothing, so each tr
 
 A supplied filter is 280 bytes. `process` also uses up to about 10 KB of stack.
 
-In chunks of 250 or more, a healthy trace takes 1.1 to 1.25 times as long in the watched filter,
-with or without marks. It works in blocks of up to 250 samples, and a block that has a lost or a
-clipped sample goes a sample at a time.
+In chunks of 250 or more, a trace with no bad or clipped samples takes 1.1 to 1.25 times as long in
+the watched filter, with or without marks. Turning it over adds about 3%. It works in blocks of up
+to 250 samples, and a block that has a lost or a clipped sample goes a sample at a time.
 
 ## What's proved
 These hold for any coefficients and any samples, in a cascade of **one to nine sections**. That
@@ -179,13 +209,17 @@ that's over nine.
 
 These hold for **the watched filter**, with either mains, any settings and any samples. Its rules
 are written out in rules.stet, and the laws are in proved_watched.stet.
-- **It follows the rules above.** It refuses just the settings that they say. Each sample's value
-  and mark are what the rules give for the trace so far, and the totals count those marks and the
-  dropouts.
-- **A restart is a real rest.** It gives exactly what a supplied filter does once any trace has
-  brought it to rest on the baseline. So nothing wraps.
+- **It follows the rules above.** It refuses just the settings that they say. If it's never turned
+  over, each sample's value and mark are what the rules give for the trace so far. Either way up, the
+  totals count the marks that it gave, and the dropouts.
+- **The switch only turns samples over.** However it's used, each sample and mark is that of a filter
+  that was never turned over, or while it's turned over, the opposite as described above. It never
+  loses a sample or adds a dropout, and it stays as it's set.
+- **A restart is a real rest.** Before any turning over, it gives exactly what a supplied filter does
+  once any trace has brought it to rest on the baseline. Nothing wraps, either way up.
 - **The past and the offset are forgotten.** If two traces come back the same but for a steady
-  offset, they get the same values and marks until either has a bad sample, whatever came before.
+  offset, they get the same values and marks, before any turning over, until either has a bad
+  sample, whatever came before.
 - **Chunks don't matter.** A chunk gives what `step` would for each sample. Wherever a trace is cut,
   and whether or not marks are kept, the samples, marks and totals are the same.
 - **Rest.** It says that it's at rest just from the 250th equal sample, and then gives zeros until
@@ -207,8 +241,8 @@ are written out in rules.stet, and the laws are in proved_watched.stet.
   every beat comes through, from 28 a minute to 240.
 - The speed, and that a live trace does go through the lanes and a rest is passed over. The proofs
   would still hold if everything were left to the plain loop.
-- The watched filter's tolerance, on generated traces and on a day in the yard, where the worst
-  error is 0.508. Its speed is tested too, against the limit of twice the supplied filter's time.
+- The watched filter's tolerance, either way up, on generated traces and on a day in the yard, where
+  the worst error is 0.508. So is its speed, against the limit of twice the supplied filter's time.
 - The simulated horse's offset, and its lead coming off.
 
 An unstable section can't be made: its type checks that, and an attempt panics. Nothing but reading
