@@ -182,9 +182,13 @@ the watched filter, with or without marks. Turning it over adds about 3%. It wor
 to 250 samples, and a block that has a lost or a clipped sample goes a sample at a time.
 
 ## What's proved
-These hold for any coefficients and any samples, in a cascade of **one to nine sections**. That
-covers each way through the lanes, and the plain loop that takes all longer cascades. The laws are
-in proved.stet, and the claims that they rest on are at the top of `step` and `process`.
+The proofs are about the arithmetic and the rules. For every filter, watched or not, it's
+[only tested](#whats-only-tested) that the hum and the drift go, that the output is within the
+tolerance, and that it's fast.
+
+These hold for any coefficients and any samples, in a cascade of **one to nine sections**. Longer
+ones run the same code as nine do. The laws are in proved.stet, and the claims that they rest on are
+at the top of `step` and `process`.
 - **`step` does the arithmetic above.** Each section feeds the next. A section's output and rounding
   error add up to its exact sum, or else its output is the rail on the sum's own side. A sample is
   reported as clipped just when a section saturated or the last level didn't fit in 16 bits.
@@ -209,23 +213,29 @@ that's over nine.
 
 These hold for **the watched filter**, with either mains, any settings and any samples. Its rules
 are written out in rules.stet, and the laws are in proved_watched.stet.
-- **It follows the rules above.** It refuses just the settings that they say. If it's never turned
-  over, each sample's value and mark are what the rules give for the trace so far. Either way up, the
-  totals count the marks that it gave, and the dropouts.
+- **It follows the rules for bad samples, baselines and marks.** If it's never turned over, each
+  sample's value and mark are what those rules give for the trace so far. Either way up, the totals
+  count the marks that it gave, and the dropouts. It refuses settings only if the low rail isn't
+  below the high or the largest jump is under 1, and then always does.
 - **The switch only turns samples over.** However it's used, each sample and mark is that of a filter
-  that was never turned over, or while it's turned over, the opposite as described above. It never
-  loses a sample or adds a dropout, and it stays as it's set.
-- **A restart is a real rest.** Before any turning over, it gives exactly what a supplied filter does
-  once any trace has brought it to rest on the baseline. Nothing wraps, either way up.
-- **The past and the offset are forgotten.** If two traces come back the same but for a steady
-  offset, they get the same values and marks, before any turning over, until either has a bad
-  sample, whatever came before.
+  that was never turned over, but with the opposite sign while the switch is on. The one exception
+  is -32,768, which becomes 32,767 and is marked clipped. The switch never loses a sample or adds a
+  dropout, and it stays as it's set.
+- **A restart is a real rest.** After a wait, it gives exactly what a supplied filter would if that
+  had come to rest on the baseline, turned over if the switch is on. Nothing wraps, either way up.
+- **The past and the offset are forgotten.** Say that two traces are the same after a loss, but for
+  a steady offset. With the same mains, settings and switch, they get the same values and marks
+  until either has a bad sample, whatever came before the loss.
 - **Chunks don't matter.** A chunk gives what `step` would for each sample. Wherever a trace is cut,
   and whether or not marks are kept, the samples, marks and totals are the same.
-- **Rest.** It says that it's at rest just from the 250th equal sample, and then gives zeros until
-  its input changes.
-- Its calls always finish, and the compiler checks that they allocate nothing. They only panic if
-  `marks` is the wrong length, or if a total would overflow, which takes 500 million years of trace.
+- **Rest.** It says that it's at rest when the last 250 samples were equal, and at no other time. It
+  then gives zeros until its input changes.
+- `process` and `process_and_mark` always finish. The compiler checks that they, `step` and
+  `set_turned_over` allocate nothing. Those four only panic if `marks` is the wrong length, or if a
+  total would overflow, which takes 500 million years of trace.
+
+None of that says that the rules catch every loose lead. One that stays between the rails, doesn't
+jump and still picks up hum or noise is marked good.
 
 ## What's only tested
 - The tolerance, on generated traces, on overloads and on a whole simulated day, where the worst
