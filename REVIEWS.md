@@ -59,3 +59,52 @@ All of it was from a separate program that added the package, as README.md says 
 - An hour of horse at each of ten rates from 20 to 250, for both mains: the hum left at most 12, and
   the drift 38. Scenes with every field at its limit caused no panic.
 - Times for horses, ramps, stairs, blips and tones, in chunks from 250 samples to a whole day.
+
+## 2027-01-06, a second review, at 46ab369
+No new bug was found. The code is the same as in the review above, so its two bugs are still open.
+This one looked at other builds and targets, at shipping, and at faults that the simulated horse
+doesn't have. Samples are numbered from 1.
+
+### For the owner to decide
+Each of these follows the rules as they're written, but could hurt a user. Unless it says otherwise,
+each is a minute of the default horse through a 50 Hz watched filter with the default settings.
+- **An electrode that shifts by less than the largest jump gives a false dip, marked good.** With
+  2,000 taken off every sample from 10,001 on, that sample comes out as -1,890 and not -42, which is
+  as deep as a beat. With 7,000, good samples are up to 7,168 out, and over 100 out for 1.6 seconds.
+  Neither is a dropout, though a shift of 9,000 is.
+- **The supplied filter doesn't count samples that the monitor clipped.** With `offset: 31_000`,
+  8,816 of 30,000 inputs are 32,767, and `process` returns 0. After the first ten seconds the output
+  is up to 834 from that with no offset. With `offset: 32_000`, it returns 1, and only 23 of 30
+  beats still dip below -1,000. The watched filter marks those inputs lost.
+- **Strong hum loses the whole trace, though the lead is on.** The jump rule sees the hum before
+  it's filtered. With `hum: 6000` and 60 Hz mains for both horse and filter, all 30,000 samples are
+  lost, with no dropout. The supplied filter leaves only 124 of that hum. At 50 Hz, `hum: 7000`
+  loses half of them, and `hum: 9000` all. README.md doesn't say that hum counts toward a jump.
+- **"500 µV of hum leaves at most 12" needs mains that's as near its frequency as the horse's,**
+  which is 0.02 Hz off. In place of the horse's hum, a 500 µV tone leaves 26 at 50.1 Hz, 51 at
+  50.2 Hz, and 226 at 49 Hz, as a generator might give. At 60 Hz, which is the wrong mains, or at
+  200 Hz, the fourth harmonic, nearly all of it is left. The marks are good throughout.
+- **No dropouts, or one, doesn't mean a sound recording.** If the lead comes off for good after
+  sample 549, there are none. If every 551st sample from 10,001 on is 32,767, no later sample is
+  good, and there's one. If it's every 552nd, there are 37, with the same marks in total.
+
+### What was tried
+It was all on a copy of the package, mostly from a separate program that added it.
+- Six builds of one program, which were plain, `--dev`, `--min`, `--no-avx512`, JavaScript and Wasm,
+  gave the same coefficients, horses, samples and totals. In each, chunks agreed with steps for
+  random cascades of 1, 2, 4, 5, 6, 8 and 9 sections, and for the watched filter with its switch.
+- test/watched_speed.stet passed when built plainly, with `--min` and with `--no-avx512`. The demo
+  and both benchmarks ran.
+- `stet release` of the package passed. So did that of a caller with `must only panic explicitly`
+  and its own claims about 16 sections.
+- From C, through a wrapper: chunks of every size from 0 to 4,200, hard against unreadable memory at
+  either end, caused no fault. Four threads at once each got what one did. The machine code had no
+  floating-point arithmetic and no call to an allocator, and used at most 10.3 KB of stack.
+- Five minutes of horse at every rate from 20 to 250, for both mains. The rate was right, and every
+  beat came through within 3 samples and at 0.88 to 1.03 of its size. The hum left at most 12 and
+  the drift 37, and the watched filter lost nothing after its first 50 samples.
+- 105 everyday designs at 250 to 8,000 samples a second, and README.md's 0.05 Hz cutoff with
+  notches, each stopped 20 times. All were within 0.7 of floating point. Two notches 0.5 Hz wide
+  sometimes didn't rest, and the 0.05 Hz cutoff took 49 seconds to, both of which README.md allows.
+- The watched filter's slow paths: chunks of 1, 7 and 12, a lead that's off, spikes and constant
+  clipping. At the slowest of those rates, a day would take under 4 seconds.
