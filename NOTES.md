@@ -1,9 +1,7 @@
 # Notes
 
 ## Open questions about the spec
-- **May turning over change a mark?** It does in one case. A settling or good sample of exactly
-  -32,768 has no opposite in 16 bits, so it comes out as 32,767. That can be about 1.5 counts from
-  the floating-point version, so to keep rule 3 it's marked and counted as clipped.
+None.
 
 ## Rules that must always hold
 1. How I cut a trace into chunks never changes what comes out: the samples, or a watched filter's
@@ -50,7 +48,7 @@
 - A new watched filter isn't turned over. The switch applies from the next sample, and stays as it's
   set through any loss and restart. The rails, the jumps and the baseline go by the input as given.
 - While it's turned over, each sample comes out with the opposite sign, so one that was clipped to
-  32,767 is -32,767. But -32,768 comes out as 32,767, and is always marked clipped.
+  32,767 is -32,767. But -32,768 comes out as 32,767, and is marked and counted as clipped.
 - In the simulation one count is one microvolt, and a scene always gives the same trace.
 - A scene's offset is added before the monitor clips. While its lead is off it reads 32,767, and the
   heart beats on unseen: a reading's `heart` is still the heart's voltage.
