@@ -4,9 +4,10 @@ trace, and comes to rest when the signal stops. Filtering uses only integers and
 A day of trace, 43.2 million samples, takes about an eighth of a second on one core.
 
 For a live horse, whose electrodes can come loose, choose [the watched filter](#the-watched-filter),
-which says when the lead is off. Choose the supplied filter that's shown first if you want every
-sample filtered as it is, as for a trace that you know is sound or one that's simulated without
-noise.
+which marks the trace as lost when the input reaches a rail, jumps too far or sticks at one value.
+It doesn't catch every loose lead, so read [its limits](#before-you-trust-a-mark). Choose the
+supplied filter that's shown first if you want every sample filtered as it is, as for a trace that
+you know is sound or one that's simulated without noise.
 
 Add it to your program with `stet add DIR stable/heart_filter`, where DIR is this folder.
 
@@ -41,10 +42,18 @@ The demo draws a trace before and after filtering, and then a dropout and the re
 run bench/yard.stet, bench/odd.stet or test/watched_speed.stet in the same way.
 
 ## The watched filter
-To a supplied filter, a lead that's off fades to a flat line, like a stopped heart, and a large
+To a supplied filter, an input that's stuck fades to a flat line, like a stopped heart, and a large
 offset spoils nearly three seconds with no warning. The watched filter is a supplied filter that
-marks every sample, and picks the trace up a tenth of a second after the lead is back.
+marks every sample, and picks a lost trace up a tenth of a second after its last bad sample.
 
+### Before you trust a mark
+The marks go by the input alone, and that can't always show what the electrodes are doing.
+
+- **"Good" doesn't mean that the lead is on.** A loose lead that stays between the rails, doesn't
+  jump and still picks up hum or noise is marked good, with no dropout. The hum is then filtered
+  out, so **a flat line that's marked good may be either a loose lead or a stopped heart.**
+
+### Using it
 ```stet
 import stable/heart_filter/horse { Horse, LeadOff, Scene }
 import stable/heart_filter/watched { Mark }
@@ -234,8 +243,8 @@ are written out in rules.stet, and the laws are in proved_watched.stet.
   `set_turned_over` allocate nothing. Those four only panic if `marks` is the wrong length, or if a
   total would overflow, which takes 500 million years of trace.
 
-None of that says that the rules catch every loose lead. One that stays between the rails, doesn't
-jump and still picks up hum or noise is marked good.
+None of that says that a mark is right about the electrodes. See
+[Before you trust a mark](#before-you-trust-a-mark).
 
 ## What's only tested
 - The tolerance, on generated traces, on overloads and on a whole simulated day, where the worst

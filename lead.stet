@@ -1,4 +1,5 @@
-// Judges from the input alone whether the lead is on, and for how long it has been.
+// Judges from the input alone which samples are bad, and how long it has been since one was. A lead
+// can be loose without giving any.
 
 must only panic explicitly
 

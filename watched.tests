@@ -472,3 +472,13 @@ test "a dip that only reaches full scale is clipped by being turned over" {
   expect upright.totals.clipped == 0 and turned.totals.clipped == 1
   expect_same_as_steps(turned_filter(settings), trace, [each(Size(1), 7, 250)])
 }
+
+// The tests from here on hold README.md's limits, under "Before you trust a mark", to what happens.
+
+test "a loose lead that still picks up hum fades to a flat line that's marked good" {
+  hum: [i16; 10] = [1000, 1294, 1476, 1476, 1294, 1000, 706, 524, 524, 706]
+  watched = watch(recording(Scene {}, 10_000) + List.filled_by(10_000, at => hum[at % 10]))
+  expect watched.totals == Totals { lost: 50, settling: 500, good: 19_450 }
+  expect watched.samples[12_000..] == held(0, 8000)
+  expect watched.marks[12_000..].all(mark => mark is :good)
+}
