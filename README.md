@@ -52,6 +52,11 @@ The marks go by the input alone, and that can't always show what the electrodes 
 - **"Good" doesn't mean that the lead is on.** A loose lead that stays between the rails, doesn't
   jump and still picks up hum or noise is marked good, with no dropout. The hum is then filtered
   out, so **a flat line that's marked good may be either a loose lead or a stopped heart.**
+- **An electrode that shifts can give a false beat, marked good.** A shift within the largest jump
+  gets through, and spoils more than a second of trace. On the simulated horse, a shift of 2,000
+  turns a sample of -42 into -1,890, as deep as a real beat, and samples are still over 100 counts
+  out 1.3 seconds later. A lower `largest_jump` catches more shifts, but allows less hum. At 1,500
+  it catches that one, and loses nothing more of the default horse.
 
 ### Using it
 ```stet

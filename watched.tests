@@ -482,3 +482,26 @@ test "a loose lead that still picks up hum fades to a flat line that's marked go
   expect watched.samples[12_000..] == held(0, 8000)
   expect watched.marks[12_000..].all(mark => mark is :good)
 }
+
+fn shifted_horse(shift: i16) -> List<i16> {
+  trace = recording(Scene {}, 30_000)
+  trace[..10_000] + trace[10_000..].map(sample => sample - shift)
+}
+
+test "a shift within the largest jump is a false beat that's marked good, and spoils over a second" {
+  (shifted, steady) = (watch(shifted_horse(2000)), watch(shifted_horse(0)))
+  expect steady.samples[10_000] == -42
+  expect shifted.samples[10_000] == -1890 and shifted.marks[10_000] is :good
+  expect shifted.totals == Totals { lost: 50, settling: 500, good: 29_450 }
+  expect (Int(shifted.samples[10_650]) - Int(steady.samples[10_650])).abs() > 100
+}
+
+test "a lower largest jump catches that shift, and not the horse's own beats" {
+  settings = Settings { largest_jump: 1500 }
+  shifted = watch(shifted_horse(2000), settings)
+  expect shifted.stretches()[2..4] == [(:good, 10_000), (:lost, 10_051)]
+  expect shifted.samples[10_051] == -4 and shifted.marks[10_051] is :settling
+  expect shifted.totals == Totals { lost: 101, settling: 1000, good: 28_899, dropouts: 1 }
+  expect watch(shifted_horse(0), settings).stretches()
+    == [(:lost, 50), (:settling, 550), (:good, 30_000)]
+}
