@@ -57,6 +57,12 @@ The marks go by the input alone, and that can't always show what the electrodes 
   turns a sample of -42 into -1,890, as deep as a real beat, and samples are still over 100 counts
   out 1.3 seconds later. A lower `largest_jump` catches more shifts, but allows less hum. At 1,500
   it catches that one, and loses nothing more of the default horse.
+- **Strong hum can lose the whole trace, with the lead on.** Hum counts toward a jump, because jumps
+  are measured before it's filtered out. The default setting allows a `hum` of about **5,000 µV** on
+  the simulated horse with 60 Hz mains, and 6,000 with 50 Hz. That's the mains tone's peak, with the
+  horse's harmonics on top. At 6,000 and 60 Hz every sample is lost, and there's no dropout, since
+  the trace never settles. A higher `largest_jump`, such as 10,000, brings the trace back, but lets
+  larger shifts through.
 
 ### Using it
 ```stet

@@ -505,3 +505,23 @@ test "a lower largest jump catches that shift, and not the horse's own beats" {
   expect watch(shifted_horse(0), settings).stretches()
     == [(:lost, 50), (:settling, 550), (:good, 30_000)]
 }
+
+fn totals_of(scene: Scene, settings: Settings = Settings {}) -> Totals {
+  var filter = for_mains(scene.mains, settings), samples = recording(scene, 30_000)
+  filter.process(edit samples)
+  filter.totals
+}
+
+test "strong hum loses the whole trace with no dropout, and a higher largest jump brings it back" {
+  scene = Scene { mains: :hz60, hum: 6000 }
+  expect totals_of(scene) == Totals { lost: 30_000 }
+  expect totals_of(scene, Settings { largest_jump: 10_000 })
+    == Totals { lost: 50, settling: 500, good: 29_450 }
+}
+
+test "the default largest jump allows a hum of 5,000 at 60 Hz and 6,000 at 50, but not 1,000 more" {
+  (mains, hum) = each((Mains.hz60, u16(5000)), (Mains.hz50, u16(6000)))
+  scene = Scene { mains, hum, beats_per_minute: each(20, 36, 250) }
+  expect totals_of(scene) == Totals { lost: 50, settling: 500, good: 29_450 }
+  expect totals_of(Scene { ..scene, hum: hum + 1000 }).lost > 10_000
+}
