@@ -380,6 +380,24 @@ test "a healthy trace goes to the cascade in whole blocks, even while it settles
   }
 }
 
+test "a faint hum is healthy, and is filtered away" {
+  hum: [i16; 10] = [1, 2, 2, 1, 0, -1, -2, -2, -1, 0]
+  trace = List.filled_by(30_000, at => hum[at % 10])
+  watched = watch(trace)
+  expect watched.samples[50..54] == [1, 2, 2, 1]
+  expect watched.samples[108..].all(sample => sample == 0)
+  expect watched.totals == Totals { lost: 50, settling: 500, good: 29_450 }
+  expect_same_as_steps(for_mains(:hz50), trace, [trace.size])
+}
+
+test "a faint staircase is healthy, and its steps come through" {
+  trace = List.filled_by(30_000, at => i16(at / 100))
+  watched = watch(trace)
+  expect watched.samples[100..104] == held(1, 4)
+  expect watched.totals == Totals { lost: 50, settling: 500, good: 29_450 }
+  expect_same_as_steps(for_mains(:hz50), trace, [each(Size(500), trace.size)])
+}
+
 fn turned_filter(settings: Settings = Settings {}) -> Filter {
   var filter = for_mains(:hz50, settings)
   filter.set_turned_over(true)

@@ -8,6 +8,7 @@ import ../watched { Mark }
 type Way = supplied | totals_only | with_marks | turned_over | turned_over_with_marks
 
 const minute = 60 * sample_rate_hz
+const faint_hum: [i16; 10] = [1, 2, 2, 1, 0, -1, -2, -2, -1, 0]
 
 fn main() -> u8 {
   // The calm horse's samples are often equal, and the staircase's are as equal as they may be.
@@ -16,6 +17,8 @@ fn main() -> u8 {
     ("a galloping horse", recording(Scene { beats_per_minute: 240, offset: 20_000 })),
     ("a calm horse", recording(Scene { hum: 0, drift: 0, noise: 1 })),
     ("a staircase", List.filled_by(minute, at => i16(at / 249 % 2 * 100))),
+    ("a faint hum", List.filled_by(minute, at => faint_hum[at % 10])),
+    ("a faint staircase", List.filled_by(minute, at => i16(at / 100))),
   ]
 
   var is_right = true
