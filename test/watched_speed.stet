@@ -3,6 +3,7 @@
 // both.
 import ../heart_filter { sample_rate_hz }
 import ../horse { Horse, Scene }
+import ../reference/faint
 import ../watched { Mark }
 
 type Way = supplied | totals_only | with_marks | turned_over | turned_over_with_marks
@@ -21,27 +22,37 @@ fn main() -> u8 {
     ("a faint staircase", List.filled_by(minute, at => i16(at / 100))),
   ]
 
-  var is_right = true
-  for (name, trace) in traces {
-    for chunk_size in [250, 251, 261, 500, 2048, minute] {
-      var best = [1h; 5]
-      for _ in 0..200 {
-        for way in Way.all {
-          best[Int(way)] = min(best[Int(way)], time(way, trace, chunk_size))
-        }
-      }
-
-      [supplied, totals_only, with_marks, turned_over, turned_over_with_marks] = best
-      Console.print(
-        "{name} in chunks of {chunk_size}: {per_sample(supplied)} ns a sample supplied, "
-          + "{per_sample(totals_only)} watched, {per_sample(with_marks)} with marks, "
-          + "{per_sample(turned_over)} and {per_sample(turned_over_with_marks)} turned over"
-      )
-      if best.any(taken => taken > supplied * 2) { is_right = false }
-    }
+  var failures = 0
+  for (name, trace) in traces { failures += count_too_slow(name, trace, runs: 200) }
+  for seed in 0..100 {
+    failures += count_too_slow("faint trace {seed}", faint.trace(seed, minute), runs: 30)
   }
 
-  if is_right { 0 } else { 1 }
+  Console.print("{failures} were over the limit")
+  if failures == 0 { 0 } else { 1 }
+}
+
+// Prints a trace's times for each size of chunk, and returns how many sizes were over the limit.
+fn count_too_slow(name: Str, trace: [i16], runs: Size) -> Int {
+  var failures = 0
+  for chunk_size in [250, 251, 261, 500, 2048, minute] {
+    var best = [1h; 5]
+    for _ in 0..runs {
+      for way in Way.all {
+        best[Int(way)] = min(best[Int(way)], time(way, trace, chunk_size))
+      }
+    }
+
+    [supplied, totals_only, with_marks, turned_over, turned_over_with_marks] = best
+    Console.print(
+      "{name} in chunks of {chunk_size}: {per_sample(supplied)} ns a sample supplied, "
+        + "{per_sample(totals_only)} watched, {per_sample(with_marks)} with marks, "
+        + "{per_sample(turned_over)} and {per_sample(turned_over_with_marks)} turned over"
+    )
+    if best.any(taken => taken > supplied * 2) { failures += 1 }
+  }
+
+  failures
 }
 
 fn recording(scene: Scene) -> List<i16> {
