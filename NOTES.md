@@ -1,7 +1,10 @@
 # Notes
 
 ## Open questions about the spec
-None.
+- **Does rule 6's limit cover the start of a trace that's under a second long?** It's missed if such
+  a trace is nearly all leading zeros, which a new supplied filter passes over at rest. For 249
+  zeros and a 1, that takes 0.04 µs, and the watched filter 0.3 µs, since it still has to watch them.
+  The cost comes once for each filter, and by 500 samples the trace is within the limit.
 
 ## Rules that must always hold
 1. How I cut a trace into chunks never changes what comes out: the samples, or a watched filter's
@@ -16,7 +19,8 @@ None.
 5. The hum and the drift go, and the heartbeat stays.
 6. Filtering, watched or not, uses only integers, allocates nothing, and clears a day of trace in
    seconds. In chunks of 250 or more, a trace with no bad or clipped samples takes at most twice as
-   long in a watched filter as in the supplied one.
+   long in a watched filter as in the supplied one, however faint it is, with or without marks, and
+   either way up.
 7. Once a watched trace is back, its values owe nothing to what came before the loss, or to a steady
    offset that makes no sample bad.
 8. Turning a watched filter over, or back, never loses a sample, restarts the filter or counts as a

@@ -1,7 +1,7 @@
 # heart_filter
 A fixed-point biquad cascade that clears mains hum and baseline wander from a racehorse's heart
 trace, and comes to rest when the signal stops. Filtering uses only integers and allocates nothing.
-A day of trace, 43.2 million samples, takes about an eighth of a second on one core.
+A day of a horse's trace, 43.2 million samples, takes about an eighth of a second on one core.
 
 For a live horse, whose electrodes can come loose, choose [the watched filter](#the-watched-filter),
 which marks the trace as lost when the input reaches a rail, jumps too far or sticks at one value.
@@ -183,7 +183,8 @@ unchanged, and either zero or an offset that the first section blocks.
 `process` runs up to eight sections side by side in vector lanes, and passes over the samples for
 which the filter is at rest. It's proved to give exactly what the *plain loop* does, which calls
 `step` for each sample. That loop still takes chunks of under three samples for each section, longer
-cascades, and any block in which a section may have saturated or the filter is waiting to clear.
+cascades, and any block in which a section may have saturated or the filter may be waiting to
+clear. A faint trace can have many of those.
 
 These times are from one core of a 3 GHz Xeon. Filters share nothing, so each trace can have a core.
 
@@ -192,14 +193,21 @@ These times are from one core of a 3 GHz Xeon. Filters share nothing, so each tr
 | A day for each of ten horses (bench/yard.stet) | 1.25 s |
 | Chunks of 30,000, 250, 16 or 1 | 2.8, 2.9, 6 or 12 ns a sample |
 | Full-scale noise, which keeps clipping | 3.1 ns a sample |
+| A faint trace, which only moves by a count or two | 3 to 14 ns a sample |
 | A filter at rest | 0.1 ns a sample |
 | Four sections of your own that keep saturating | 23 ns a sample |
 
 A supplied filter is 280 bytes. `process` also uses up to about 10 KB of stack.
 
-In chunks of 250 or more, a trace with no bad or clipped samples takes 1.1 to 1.25 times as long in
-the watched filter, with or without marks. Turning it over adds about 3%. It works in blocks of up
-to 250 samples, and a block that has a lost or a clipped sample goes a sample at a time.
+In chunks of 250 or more, a trace with no bad or clipped samples takes up to about 1.3 times as
+long in the watched filter, with or without marks, and either way up. That's 3.2 to 4.7 ns a sample,
+however faint the trace is: a stuck input is lost before it could be cleared, so the watched filter
+never waits to clear. Turning it over adds about 3%. It works in blocks of up to 250 samples, and a
+block that has a lost or a clipped sample goes a sample at a time.
+
+The one known exception is a whole trace that's under a second long, and nearly all leading zeros.
+A new supplied filter is at rest on those, so 249 zeros and a 1 take it 0.04 µs, and a watched one
+0.3 µs.
 
 ## What's proved
 The proofs are about the arithmetic and the rules. For every filter, watched or not, it's
@@ -272,7 +280,8 @@ None of that says that a mark is right about the electrodes. See
 - The speed, and that a live trace does go through the lanes and a rest is passed over. The proofs
   would still hold if everything were left to the plain loop.
 - The watched filter's tolerance, either way up, on generated traces and on a day in the yard, where
-  the worst error is 0.508. So is its speed, against the limit of twice the supplied filter's time.
+  the worst error is 0.508. So is its speed, against the limit of twice the supplied filter's time,
+  on horses and on a hundred drawn faint traces.
 - The simulated horse's offset, and its lead coming off.
 
 An unstable section can't be made: its type checks that, and an attempt panics. Nothing but reading

@@ -5,7 +5,7 @@ pub module
 
 must only panic explicitly
 
-part proofs/blocks, proofs/chunks, proofs/offset, proofs/rest
+part proofs/blocks, proofs/chunks, proofs/offset, proofs/rest, proofs/uncounted
 
 import ./biquad { fraction_bits, is_in_range, one_count }
 import ./design { Coefficients }
@@ -154,6 +154,34 @@ fn Cascade.process_in_blocks<n, room>(edit self, edit samples: [i16]) -> Size {
   clipped
 }
 
+// `process` for one stride, but it leaves the count of quiet samples at zero. Without that to keep,
+// the lanes can take even the faintest trace. It's for a caller that never lets the input stay
+// silent for long enough to be cleared. It's inline because a call would slow a one-sample chunk.
+internal inline fn Cascade.process_uncounted<n>(edit self, edit samples: [i16]) -> Size {
+  require samples.size <= stride
+  proved require self == @uncounted()
+  spec start = old self
+  spec input = old samples
+  claim start.filters_uncounted(input, samples, result, self)
+
+  clipped = if samples.size < lanes.shortest_run(n) {
+    @process(edit samples)
+  } else {
+    at = @rest_through(edit samples)
+    @quiet_samples = 0
+    proof carries_on(start, input, at, input.size)
+    proof ignores_count(start.after(input[..at]), input[at..], input.size - at)
+
+    var levels = [i32(0); stride]
+    edit block = samples[at..]
+    @process_in_lanes(edit block, edit levels[..block.size], is_counting: false)
+      else @process(edit block)
+  }
+
+  @quiet_samples = 0
+  clipped
+}
+
 // How many of these samples make a block. It goes on into another stride if the input changes
 // there, since that would end a wait for clearing.
 fn block_size(samples: [i16]) -> Size {
@@ -197,13 +225,22 @@ simd fn leading_run(samples: [i16], held: i16) -> Size {
 
 // Filters a block with its sections side by side. They can't saturate or count quiet samples that
 // way, so if either may be needed, it changes nothing and returns none.
-simd fn Cascade.process_in_lanes<n>(edit self, edit samples: [i16], edit levels: [i32]) -> Size? {
+simd fn Cascade.process_in_lanes<n>(
+  edit self,
+  edit samples: [i16],
+  edit levels: [i32],
+  is_counting: Bool = true,
+) -> Size? {
   require levels.size == samples.size
   spec start = old self
   spec input = old samples
   claim if result is some(clipped) { clipped <= samples.size }
   claim if result is some(clipped) and is_block(input) {
-    start.filters(input, samples, clipped, self)
+    if is_counting {
+      start.filters(input, samples, clipped, self)
+    } else {
+      start.filters_uncounted(input, samples, clipped, self)
+    }
   }
 
   claim if result is none { identical(self, start) and samples == input }
@@ -214,7 +251,7 @@ simd fn Cascade.process_in_lanes<n>(edit self, edit samples: [i16], edit levels:
   sections = try lanes.run(@taps, @inputs, @sections, samples, edit levels)
 
   // If the last sample isn't quiet, any wait that began in this block has ended too.
-  if sections.all(section => is_negligible(section.outputs.last)) { return none }
+  if is_counting and sections.all(section => is_negligible(section.outputs.last)) { return none }
 
   proof if is_block(input) { lanes_agree(start, input, levels, sections) }
   @sections = sections
@@ -302,6 +339,13 @@ pub inline fn Cascade.step<n>(edit self, sample: i16) -> Output {
 
   output = to_output(level)
   Output { ..output, is_clipped: output.is_clipped or is_saturated }
+}
+
+// The `step` that goes with `process_uncounted`.
+internal inline fn Cascade.step_uncounted<n>(edit self, sample: i16) -> Output {
+  output = @step(sample)
+  @quiet_samples = 0
+  output
 }
 
 // Error feedback can keep a tiny oscillation going forever. This is the rule that ends it.
@@ -443,4 +487,18 @@ pub spec fn Cascade.filters<n>(
     and (every i in 0..input.size { output[i] == @output_at(input, i).sample })
     and clipped == @clipped_in(input)
     and identical(end, @after(input))
+}
+
+// The filter with its count of quiet samples put back to zero.
+internal spec fn Cascade.uncounted<n>(self) -> Cascade<n> { Cascade { ..self, quiet_samples: 0 } }
+
+// The same as `filters`, but `end` has no count of quiet samples.
+spec fn Cascade.filters_uncounted<n>(
+  self,
+  input: [i16],
+  output: [i16],
+  clipped: Int,
+  end: Cascade<n>,
+) -> Bool {
+  @filters(input, output, clipped, @after(input)) and identical(end, @after(input).uncounted())
 }

@@ -3,6 +3,7 @@ import random
 import ./biquad { unity }
 import ./drawn { gentle, leading }
 import ./plain
+import ./reference/faint
 import ./reference/floating
 
 // A trace is drawn as runs of one value, so that a short input has steps, overloads and silences.
@@ -175,7 +176,7 @@ fn expect_lanes_are_used<n>(fresh: Cascade<n>, trace: [i16]) {
   }
 }
 
-// The claims would still hold if the fast ways were never taken, so these two tests see that they
+// The claims would still hold if the fast ways were never taken, so these three tests see that they
 // are.
 test "a live trace goes through the lanes, even if it clips" {
   trace = noise(each(3, 32767), 5000)
@@ -187,6 +188,17 @@ test "a live trace goes through the lanes, even if it clips" {
   expect_lanes_are_used(cascade_of<6>(), trace)
   expect_lanes_are_used(cascade_of<7>(), trace)
   expect_lanes_are_used(cascade_of<8>(), trace)
+}
+
+test "a faint trace goes through the lanes, if quiet samples aren't counted" (
+  mains: Mains,
+  seed: Int,
+) {
+  var filter = for_mains(mains)
+  for input in faint.trace(seed, 3000).chunks(250) {
+    var block = copy input, levels = [i32(0); 250]
+    expect filter.process_in_lanes(edit block, edit levels, is_counting: false) == 0
+  }
 }
 
 test "a rest is passed over, up to where the input changes" {

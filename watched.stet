@@ -42,6 +42,9 @@ pub type Filter { tracker: Tracker, pub readonly totals: Totals }
 // All that decides a filter's samples and marks. The cascade is stale while the lead is waiting.
 // Only the output is ever turned over, so the lead and the cascade know nothing of the switch.
 type Tracker { lead: Lead, cascade: Cascade<4>, is_turned_over: Bool = false }
+  // A stuck input is lost long before the cascade could be cleared, so it counts no quiet samples.
+  // A count would keep a faint trace out of the lanes.
+  claim @cascade == @cascade.uncounted()
 
 // The watched filter for a stable with this mains.
 pub fn for_mains(mains: Mains, settings: Settings = Settings {}) -> Filter fails Problem {
@@ -161,7 +164,7 @@ fn Tracker.process_healthy(edit self, edit samples: [i16]) -> Bool {
       and start.lead.is_healthy_through(input)
       and @lead == start.lead.after(input)
       and @is_turned_over == start.is_turned_over
-      and @cascade == start.cascade.after(input)
+      and @cascade == start.cascade.after(input).uncounted()
       and start.cascade.clipped_in(input) == 0
       and every i in 0..input.size { samples[i] == start.signed_output_at(input, i) }
   } else {
@@ -174,7 +177,7 @@ fn Tracker.process_healthy(edit self, edit samples: [i16]) -> Bool {
   var cascade = copy @cascade, buffer = [i16(0); longest_block]
   edit output = buffer[..samples.size]
   output.copy_from(samples)
-  if cascade.process(edit output) > 0 { return false }
+  if cascade.process_uncounted(edit output) > 0 { return false }
   if @is_turned_over and not turn_block_over(edit output) { return false }
 
   samples.copy_from(output)
@@ -216,7 +219,7 @@ inline fn Tracker.step(edit self, sample: i16) -> Output {
     return Output { sample: 0, mark: :lost }
   }
 
-  filtered = @cascade.step(sample)
+  filtered = @cascade.step_uncounted(sample)
   output = Output {
     sample: filtered.sample,
     mark: if filtered.is_clipped { :clipped } else { unclipped_mark(before) },

@@ -1,6 +1,7 @@
 import random
 import ./horse { Horse, LeadOff, Scene }
 import ./plain_watched { Watched }
+import ./reference/faint
 import ./reference/floating
 
 fn wobble(on: i16, size: Size) -> List<i16> { List.filled_by(size, at => on + i16(10 * (at % 2))) }
@@ -396,6 +397,22 @@ test "a faint staircase is healthy, and its steps come through" {
   expect watched.samples[100..104] == held(1, 4)
   expect watched.totals == Totals { lost: 50, settling: 500, good: 29_450 }
   expect_same_as_steps(for_mains(:hz50), trace, [each(Size(500), trace.size)])
+}
+
+// The plain version counts quiet samples, which the watched filter doesn't.
+test "a faint trace agrees with the plain version, in steps and in chunks" (
+  mains: Mains,
+  seed: Int,
+  length: Length,
+) {
+  var filter = for_mains(mains)
+  trace = faint.trace(seed, 2000)
+  expect_same_as_steps(filter, trace, [1 + length.size()])
+
+  never_turned = List.filled(trace.size, false)
+  expect filter.by_steps(trace)
+    == plain_watched.watch(heart_filter.for_mains(mains).taps, Settings {}, trace, never_turned)
+  expect filter.totals == Totals { lost: 50, settling: 500, good: 1450 }
 }
 
 fn turned_filter(settings: Settings = Settings {}) -> Filter {

@@ -99,9 +99,9 @@ proof fn lanes_agree<n>(start: Cascade<n>, input: [i16], levels: [i32], sections
 
   require size >= 2, levels.size == size, is_block(input), start.quiet_samples == 0
   require start.block(input).gives(levels, sections)
-  require any k in 0..n { not is_negligible(sections[k].outputs.last) }
 
-  claim end.taps == start.taps and end.sections == sections and end.quiet_samples == 0
+  claim end.taps == start.taps and end.sections == sections
+  claim end.quiet_samples == 0 or every k in 0..n { is_negligible(sections[k].outputs.last) }
   claim end.inputs.last == Int(input[size - 1]) * one_count
   claim end.inputs.before_last == Int(input[size - 2]) * one_count
   claim every i in 0..size { start.output_at(input, i) == to_output(levels[i]) }

@@ -30,7 +30,11 @@ proof fn block_agrees(start: State, input: [i16], t: Int) {
   spec now = start.after(input[..t])
   claim now.tracker.lead == lead.after(input[..t])
   claim now.tracker.lead.healthy_run == min(lead.healthy_run + t, 550)
-  claim now.tracker.cascade == cascade.after(input[..t])
+  claim now.tracker.cascade == cascade.after(input[..t]).uncounted()
+  claim if t > 0 {
+    cascade.after(input[..t]).has_counted_at_most(t, input[t - 1])
+  }
+
   claim now.tracker.is_turned_over == start.tracker.is_turned_over
   claim now.totals == ExactTotals {
     ..start.totals,
@@ -43,5 +47,8 @@ proof fn block_agrees(start: State, input: [i16], t: Int) {
     output.sample == start.tracker.signed_output_at(input, i) and output.mark == mark
   }
 
-  if t > 0 { block_agrees(start, input, t - 1) }
+  if t > 0 {
+    block_agrees(start, input, t - 1)
+    heart_filter.step_ignores_count(cascade.after(input[..t - 1]), input[t - 1])
+  }
 }

@@ -24,7 +24,7 @@ proof fn lead_follows(settings: Settings, trace: [i16], t: Int) {
 }
 
 internal spec fn State.is_new(self, supplied: Cascade<4>, settings: Settings) -> Bool {
-  @tracker == Tracker { lead: Lead.new(settings), cascade: supplied }
+  @tracker == Tracker { lead: Lead.new(settings), cascade: supplied.uncounted() }
     and @totals == ExactTotals { lost: 0, settling: 0, clipped: 0, good: 0, dropouts: 0 }
 }
 
@@ -43,13 +43,21 @@ proof fn tracker_follows(
   claim now.tracker.lead == Lead.new(settings).after(trace[..t])
   claim now.tracker.cascade.taps == supplied.taps and not now.tracker.is_turned_over
   claim now.totals.dropouts == dropouts_before(settings, trace, t)
+
+  // The rules' filter only counts samples of the lead's equal run, so it's never cleared.
   claim if first + 50 <= t {
-    now.tracker.cascade == supplied.resting_on(baseline(trace, first)).after(trace[first + 50..t])
+    counting = supplied.resting_on(baseline(trace, first)).after(trace[first + 50..t])
+    now.tracker.cascade == counting.uncounted()
+      and counting.has_counted_at_most(now.tracker.lead.equal_run, now.tracker.lead.last)
   }
 
   if t > 0 {
     tracker_follows(start, supplied, settings, trace, t - 1)
     lead_follows(settings, trace, t - 1)
+    if first + 50 < t {
+      restarted = supplied.resting_on(baseline(trace, first))
+      heart_filter.step_ignores_count(restarted.after(trace[first + 50..t - 1]), trace[t - 1])
+    }
   }
 }
 
@@ -72,6 +80,12 @@ internal proof fn follows_rules(
 
   tracker_follows(start, supplied, settings, trace, t)
   lead_follows(settings, trace, t)
+
+  first = t - healthy_before(settings, trace, t)
+  if first + 50 <= t < trace.size {
+    restarted = supplied.resting_on(baseline(trace, first))
+    heart_filter.step_ignores_count(restarted.after(trace[first + 50..t]), trace[t])
+  }
 }
 
 internal proof fn marks_add_up(start: State, trace: [i16], marks: [Mark], t: Int) {
