@@ -3,6 +3,7 @@ import ./horse { Horse, LeadOff, Scene }
 import ./plain_watched { Watched }
 import ./reference/faint
 import ./reference/floating
+import ./reference/restart
 
 fn wobble(on: i16, size: Size) -> List<i16> { List.filled_by(size, at => on + i16(10 * (at % 2))) }
 
@@ -148,6 +149,28 @@ test "a horse's trace is back within 40 counts, 551 samples after its lead is" {
   for at in 11_551..20_000 {
     expect (Int(watched.samples[at]) - Int(unbroken[at])).abs() <= 40
   }
+}
+
+test "the first good sample after a restart on a beat is within README.md's figure" {
+  broken = watch(recording(Scene { lead_off: LeadOff { after: 51_012, samples: 1000 } }, 54_000))
+  unbroken = watch(recording(Scene {}, 54_000))
+  expect broken.stretches()[4..] == [(:settling, 52_563), (:good, 54_000)]
+
+  (sample, expected) = (broken.samples[52_563], unbroken.samples[52_563])
+  expect sample == -161 and expected == -12
+  expect (Int(sample) - Int(expected)).abs() <= restart.gap_once_good
+}
+
+test "a second later, a slow heart's trace is within README.md's figure too" {
+  scene = Scene { beats_per_minute: 20 }
+  lead_off = LeadOff { after: 27_955, samples: 1000 }
+  broken = watch(recording(Scene { ..scene, lead_off }, 31_000))
+  unbroken = watch(recording(scene, 31_000))
+  expect broken.stretches()[4..] == [(:settling, 29_506), (:good, 31_000)]
+
+  (sample, expected) = (broken.samples[30_010], unbroken.samples[30_010])
+  expect sample == 42 and expected == 29
+  expect (Int(sample) - Int(expected)).abs() <= restart.gap_a_second_later
 }
 
 test "rails out of order are refused, and so is a largest jump under 1" {
