@@ -113,8 +113,10 @@ counts once.
 
 Settling and good samples are within 0.6 of a count of the floating-point version, restarted and
 turned over in the same way. But a restart takes more than 500 samples to die away completely, above
-all if the wait fell on a beat. On the simulated horse, the first good samples were up to 131 counts
-from what an unbroken trace gave, and a second later up to 10.
+all if the wait fell on a beat. Allow for the first good samples being up to **200 counts** from what
+an unbroken trace gives, and up to **20** from a second later on. Those figures cover the simulated
+horse at every heart rate, from 20 to 250, and for both mains, with the default hum, drift and
+noise, wherever the lead comes back. A trace with larger beats, hum or drift can be further out.
 
 ### If the leads are swapped
 With the electrodes on the wrong way round, every beat is upside down. You can turn the filter over,
@@ -282,6 +284,9 @@ None of that says that a mark is right about the electrodes. See
 - The watched filter's tolerance, either way up, on generated traces and on a day in the yard, where
   the worst error is 0.508. So is its speed, against the limit of twice the supplied filter's time,
   on horses and on a hundred drawn faint traces.
+- The figures of 200 and 20 counts after a restart. test/restarts.stet tries nearly three million
+  restarts, over every heart rate and both mains, and the worst gaps are 149 and 13.
+- The figures under [Before you trust a mark](#before-you-trust-a-mark).
 - The simulated horse's offset, and its lead coming off.
 
 An unstable section can't be made: its type checks that, and an attempt panics. Nothing but reading
