@@ -119,6 +119,8 @@ pub fn Filter.process_and_mark(edit self, edit samples: [i16], edit marks: [Mark
 
     // The filter has seen just the samples before `at`.
     invariant start.has_filtered(input, samples, at, @state())
+
+    // Each of those has its mark.
     invariant start.has_marked(input, marks, at)
 
     end = min(at + @tracker.lead.block_room(), samples.size)

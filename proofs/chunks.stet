@@ -41,6 +41,7 @@ proof fn carries_on<n>(filter: Cascade<n>, trace: [i16], cut: Int, end: Int) {
     filter.output_at(trace, i) == resumed.output_at(trace[cut..end], i - cut)
   }
 
+  // Each sample meets the same filter either way.
   prove every i in cut..end {
     filter.output_at(trace, i) == resumed.output_at(trace[cut..end], i - cut)
   } by {

@@ -201,6 +201,7 @@ proof fn lanes_step<n, width>(
   } by {
     x0 = before.input(n - 1 - k, sample)
     if k == 0 {
+      // The first section is fed by the sample itself.
       unfold block.sum(-1, steps + 1)
     } else if steps - k * lag >= -2 {
       // The feeding lane is `lag` samples ahead, so its oldest output is this lane's next input.
