@@ -284,8 +284,9 @@ None of that says that a mark is right about the electrodes. See
 - The watched filter's tolerance, either way up, on generated traces and on a day in the yard, where
   the worst error is 0.508. So is its speed, against the limit of twice the supplied filter's time,
   on horses and on a hundred drawn faint traces.
-- The figures of 200 and 20 counts after a restart. test/restarts.stet tries nearly three million
+- The figures of 200 and 20 counts after a restart. slow/restarts.stet tries nearly three million
   restarts, over every heart rate and both mains, and the worst gaps are 149 and 13.
+  test/restarts.stet tries one in eleven of those.
 - The figures under [Before you trust a mark](#before-you-trust-a-mark).
 - The simulated horse's offset, and its lead coming off.
 
