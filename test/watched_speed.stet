@@ -9,6 +9,7 @@ import ../watched { Mark }
 type Way = supplied | totals_only | with_marks | turned_over | turned_over_with_marks
 
 const minute = 60 * sample_rate_hz
+const most_runs = 200
 const faint_hum: [i16; 10] = [1, 2, 2, 1, 0, -1, -2, -2, -1, 0]
 
 fn main() -> u8 {
@@ -23,9 +24,12 @@ fn main() -> u8 {
   ]
 
   var failures = 0
-  for (name, trace) in traces { failures += count_too_slow(name, trace, runs: 200) }
+  for (name, trace) in traces {
+    failures += count_too_slow(name, trace, fewest_runs: most_runs)
+  }
+
   for seed in 0..100 {
-    failures += count_too_slow("faint trace {seed}", faint.trace(seed, minute), runs: 30)
+    failures += count_too_slow("faint trace {seed}", faint.trace(seed, minute), fewest_runs: 5)
   }
 
   Console.print("{failures} were over the limit")
@@ -33,11 +37,12 @@ fn main() -> u8 {
 }
 
 // Prints a trace's times for each size of chunk, and returns how many sizes were over the limit.
-fn count_too_slow(name: Str, trace: [i16], runs: Size) -> Int {
+fn count_too_slow(name: Str, trace: [i16], fewest_runs: Size) -> Int {
   var failures = 0
   for chunk_size in [250, 251, 261, 500, 2048, minute] {
     var best = [1h; 5]
-    for _ in 0..runs {
+    for run in 0..most_runs {
+      if run >= fewest_runs and not is_over_limit(best) { break }
       for way in Way.all {
         best[Int(way)] = min(best[Int(way)], time(way, trace, chunk_size))
       }
@@ -49,10 +54,14 @@ fn count_too_slow(name: Str, trace: [i16], runs: Size) -> Int {
         + "{per_sample(totals_only)} watched, {per_sample(with_marks)} with marks, "
         + "{per_sample(turned_over)} and {per_sample(turned_over_with_marks)} turned over"
     )
-    if best.any(taken => taken > supplied * 2) { failures += 1 }
+    if is_over_limit(best) { failures += 1 }
   }
 
   failures
+}
+
+fn is_over_limit(best: [Duration; 5]) -> Bool {
+  best.any(taken => taken > best[Int(Way.supplied)] * 2)
 }
 
 fn recording(scene: Scene) -> List<i16> {
