@@ -2,8 +2,8 @@ import math { tau }
 import random
 import ./biquad { unity }
 import ./drawn { gentle, leading }
-import ./plain
-import ./reference/faint
+import ./reference/plain
+import ./support/faint
 import ./reference/floating
 
 // A trace is drawn as runs of one value, so that a short input has steps, overloads and silences.

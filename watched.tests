@@ -1,9 +1,9 @@
 import random
 import ./horse { Horse, LeadOff, Scene }
-import ./plain_watched { Watched }
-import ./reference/faint
+import ./reference/plain_watched { Watched }
+import ./support/faint
 import ./reference/floating
-import ./reference/restart
+import ./support/restart
 
 fn wobble(on: i16, size: Size) -> List<i16> { List.filled_by(size, at => on + i16(10 * (at % 2))) }
 

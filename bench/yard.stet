@@ -1,7 +1,7 @@
 // Times a day of ten horses' traces, one horse after another. The checksum of what comes out is for
 // comparing builds.
 import ../heart_filter { Mains }
-import ../reference/yard
+import ../support/yard
 
 type Recording { mains: Mains, chunk_size: Size, hour: List<i16> } where chunk_size > 0
 

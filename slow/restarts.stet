@@ -1,5 +1,5 @@
 // Checks README.md's figures on nearly three million restarts. Build it first, with `stet build`.
-import ../reference/restart
+import ../support/restart
 
 fn main() -> u8 {
   if restart.figures_hold(spacing: 1) { 0 } else { 1 }

@@ -2,7 +2,7 @@
 // compared with what `step` gives, and with the floating-point version, restarted after each loss.
 import ../heart_filter { Mains }
 import ../reference/floating
-import ../reference/yard
+import ../support/yard
 import ../watched { Mark }
 
 // This is many times what it should take, so that a busy machine still passes.

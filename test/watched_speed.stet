@@ -3,7 +3,7 @@
 // both.
 import ../heart_filter { sample_rate_hz }
 import ../horse { Horse, Scene }
-import ../reference/faint
+import ../support/faint
 import ../watched { Mark }
 
 type Way = supplied | totals_only | with_marks | turned_over | turned_over_with_marks

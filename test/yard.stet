@@ -1,6 +1,6 @@
 // Filters an hour in the yard in chunks, and checks it against the same hour a sample at a time.
 import ../heart_filter { Mains }
-import ../reference/yard
+import ../support/yard
 
 fn main() -> u8 {
   var is_right = true

@@ -1,8 +1,8 @@
-// The watched filter written the slow and obvious way, from its ticket. It calls none of the real
+// The watched filter written the slow and obvious way, from README.md. It calls none of the real
 // code, and looks back over the trace where that keeps counts.
-import ./design { Coefficients }
+import ../design { Coefficients }
 import ./plain
-import ./watched { Mark, Settings, Totals }
+import ../watched { Mark, Settings, Totals }
 
 pub data Watched { samples: List<i16>, marks: List<Mark>, totals: Totals }
 

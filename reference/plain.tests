@@ -1,5 +1,5 @@
 // The cascade written the slow and obvious way, from README.md. It calls none of the real code.
-import ./design { Coefficients }
+import ../design { Coefficients }
 
 pub data Filtered { samples: List<i16>, clipped: Int }
 
