@@ -1,4 +1,4 @@
-fn gain(b0: Feedforward) -> Coefficients { Coefficients { b0, b1: 0, b2: 0, a1: 0, a2: 0 } }
+import ./support/sections { gain }
 
 fn outputs_of(taps: Coefficients, levels: [Level]) -> List<Int> {
   var section = Section {}, inputs = History {}, outputs = List<Int>()

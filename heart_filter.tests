@@ -1,7 +1,7 @@
 import math { tau }
 import random
 import ./biquad { unity }
-import ./drawn { gentle, leading }
+import ./support/sections { gain, gentle, leading }
 import ./reference/plain
 import ./support/faint
 import ./reference/floating
@@ -22,8 +22,6 @@ fn filtered<n>(filter: Cascade<n>, samples: [i16]) -> plain.Filtered {
   clipped = cascade.process(edit output)
   plain.Filtered { samples: output, clipped }
 }
-
-fn gain(b0: design.Feedforward) -> Coefficients { Coefficients { b0, b1: 0, b2: 0, a1: 0, a2: 0 } }
 
 test "the supplied filters agree with the plain version" (mains: Mains, runs: Runs) {
   filter = for_mains(mains)
@@ -195,7 +193,7 @@ test "a faint trace goes through the lanes, if quiet samples aren't counted" (
   seed: Int,
 ) {
   var filter = for_mains(mains)
-  for input in faint.trace(seed, 3000).chunks(250) {
+  for input in faint.drawn(seed, 3000).chunks(250) {
     var block = copy input, levels = [i32(0); 250]
     expect filter.process_in_lanes(edit block, edit levels, is_counting: false) == 0
   }

@@ -1,18 +1,16 @@
-fn trace(scene: Scene, seconds: Size) -> List<i16> {
-  var horse = Horse(scene), samples = List.filled(seconds * sample_rate_hz, i16(0))
-  horse.fill(edit samples)
-  samples
-}
+import ./support/traces { recording }
+
+const second = sample_rate_hz
 
 // The last 30 seconds of 40, by when the filter has got over being switched on.
 fn cleaned(scene: Scene) -> List<i16> {
-  var samples = trace(scene, 40), filter = heart_filter.for_mains(scene.mains)
+  var samples = recording(scene, 40 * second), filter = heart_filter.for_mains(scene.mains)
   expect filter.process(edit samples) == 0
-  copy samples[10 * sample_rate_hz..]
+  copy samples[10 * second..]
 }
 
 fn heart_alone(scene: Scene) -> List<i16> {
-  copy trace(Scene { ..scene, hum: 0, drift: 0, noise: 0 }, 40)[10 * sample_rate_hz..]
+  copy recording(Scene { ..scene, hum: 0, drift: 0, noise: 0 }, 40 * second)[10 * second..]
 }
 
 // The position of the deepest sample in each dip below -1 mV.
@@ -40,20 +38,21 @@ test "the heart beats at the rate that was asked for" {
 }
 
 test "a scene always gives the same trace" (scene: Scene) {
-  expect trace(scene, 1) == trace(scene, 1)
+  expect recording(scene, second) == recording(scene, second)
 }
 
 test "an offset moves every sample by just that much, as far as a rail" {
   offset = each(1, 20_000, -7000, 32_000, -32_000, 300_000)
-  moved = trace(Scene {}, 4).map(sample => i16((Int(sample) + offset).clamp(-32768, 32767)))
-  expect trace(Scene { offset }, 4) == moved
+  moved =
+    recording(Scene {}, 4 * second).map(sample => i16((Int(sample) + offset).clamp(-32768, 32767)))
+  expect recording(Scene { offset }, 4 * second) == moved
 }
 
 test "a lead that's off reads 32,767, and changes no other sample" (scene: Scene) {
   (after, samples) = each((0, 1), (100, 0), (100, 250), (499, 1000))
-  var expected = trace(Scene { ..scene, lead_off: none }, 1)
+  var expected = recording(Scene { ..scene, lead_off: none }, second)
   expected[after..min(after + samples, expected.size)].fill(32767)
-  expect trace(Scene { ..scene, lead_off: LeadOff { after, samples } }, 1) == expected
+  expect recording(Scene { ..scene, lead_off: LeadOff { after, samples } }, second) == expected
 }
 
 test "500 microvolts of hum leave at most 12" {

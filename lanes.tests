@@ -1,4 +1,4 @@
-import ./drawn { gentle, leading }
+import ./support/sections { gain, gentle, leading }
 
 type Trace = List<i16> where it.size <= 60
 
@@ -34,8 +34,6 @@ fn in_turn<n>(
 
   Outcome { levels, sections: after }
 }
-
-fn gain(b0: biquad.Feedforward) -> Coefficients { Coefficients { b0, b1: 0, b2: 0, a1: 0, a2: 0 } }
 
 test "from any state, the lanes give what the sections do, or nothing" (
   taps: [Coefficients; 4],

@@ -1,9 +1,10 @@
 import random
-import ./horse { Horse, LeadOff, Scene }
+import ./horse { LeadOff, Scene }
 import ./reference/plain_watched { Watched }
 import ./support/faint
 import ./reference/floating
 import ./support/restart
+import ./support/traces { recording }
 
 fn wobble(on: i16, size: Size) -> List<i16> { List.filled_by(size, at => on + i16(10 * (at % 2))) }
 
@@ -130,12 +131,6 @@ test "clipped samples count toward the 500 that settle" {
   watched = watch(wobble(-30_000, 100) + wobble(30_000, 900), Settings { largest_jump: 65535 })
   expect watched.stretches()
     == [(:lost, 50), (:settling, 100), (:clipped, 160), (:settling, 550), (:good, 1000)]
-}
-
-fn recording(scene: Scene, size: Size) -> List<i16> {
-  var racehorse = Horse(scene), samples = held(0, size)
-  racehorse.fill(edit samples)
-  samples
 }
 
 test "a horse's trace is back within 40 counts, 551 samples after its lead is" {
@@ -405,8 +400,7 @@ test "a healthy trace goes to the cascade in whole blocks, even while it settles
 }
 
 test "a faint hum is healthy, and is filtered away" {
-  hum: [i16; 10] = [1, 2, 2, 1, 0, -1, -2, -2, -1, 0]
-  trace = List.filled_by(30_000, at => hum[at % 10])
+  trace = faint.hum(30_000)
   watched = watch(trace)
   expect watched.samples[50..54] == [1, 2, 2, 1]
   expect watched.samples[108..].all(sample => sample == 0)
@@ -415,7 +409,7 @@ test "a faint hum is healthy, and is filtered away" {
 }
 
 test "a faint staircase is healthy, and its steps come through" {
-  trace = List.filled_by(30_000, at => i16(at / 100))
+  trace = faint.staircase(30_000)
   watched = watch(trace)
   expect watched.samples[100..104] == held(1, 4)
   expect watched.totals == Totals { lost: 50, settling: 500, good: 29_450 }
@@ -429,7 +423,7 @@ test "a faint trace agrees with the plain version, in steps and in chunks" (
   length: Length,
 ) {
   var filter = for_mains(mains)
-  trace = faint.trace(seed, 2000)
+  trace = faint.drawn(seed, 2000)
   expect_same_as_steps(filter, trace, [1 + length.size()])
 
   never_turned = List.filled(trace.size, false)

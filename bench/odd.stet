@@ -2,13 +2,14 @@
 import random
 import ../design
 import ../heart_filter { Cascade }
-import ../horse { Horse }
+import ../horse { Scene }
+import ../support/traces { recording }
 
 const trace_size = 1_000_000
 
 fn main() {
-  var racehorse = Horse.new(), live = List.filled(trace_size, i16(0)), rng = random.new(1)
-  racehorse.fill(edit live)
+  var rng = random.new(1)
+  live = recording(Scene {}, trace_size)
   noise = List.filled_by(trace_size, _ => i16(rng.below(65536) - 32768))
   blips = List.filled_by(trace_size, at => if at % 2000 == 0 { i16(1) } else { i16(0) })
 

@@ -1,9 +1,17 @@
-// Draws faint traces that have no bad samples. It's only for tests and timings.
+// Faint traces that have no bad samples, for tests and timings.
 import random
 
-// The trace goes up or down by a few counts at a time, and holds each value for up to 249 samples.
+// Two microvolts of 50 Hz hum.
+pub fn hum(size: Size) -> List<i16> {
+  cycle: [i16; 10] = [1, 2, 2, 1, 0, -1, -2, -2, -1, 0]
+  List.filled_by(size, at => cycle[at % 10])
+}
+
+pub fn staircase(size: Size) -> List<i16> { List.filled_by(size, at => i16(at / 100)) }
+
+// This one goes up or down by a few counts at a time, and holds each value for up to 249 samples.
 // Its pattern repeats, so that block after block can end at the same point in it.
-pub fn trace(seed: Int, size: Size) -> List<i16> {
+pub fn drawn(seed: Int, size: Size) -> List<i16> {
   var rng = random.new(seed)
   period = one_of([10, 125, 250, 256, 500, 1000, 30_000], edit rng)
   longest_run = one_of([4, 100, 180, 249], edit rng)

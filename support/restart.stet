@@ -1,8 +1,9 @@
 // Brings the simulated horse's lead back at many places, and holds each restart to README.md's
 // figures for how far it can be from an unbroken trace. It's only for tests.
 import ../heart_filter { Mains, sample_rate_hz }
-import ../horse { Horse, Scene }
+import ../horse { Scene }
 import ../watched
+import ./traces { recording }
 
 // These are README.md's figures, in counts, and have to be changed with it.
 pub const gap_once_good = 200
@@ -44,8 +45,7 @@ pub fn figures_hold(spacing: Size) -> Bool {
 fn Gaps.widen(edit self, scene: Scene, span: Size, spacing: Size) {
   require spacing > 0
 
-  var racehorse = Horse(scene), trace = List.filled(span + followed, i16(0))
-  racehorse.fill(edit trace)
+  trace = recording(scene, span + followed)
   var never_off = watched.for_mains(scene.mains), unbroken = copy trace
   never_off.process(edit unbroken)
 

@@ -2,25 +2,25 @@
 // long as. Each time is the best of many short runs, taken in turn, so a busy machine is fair to
 // both.
 import ../heart_filter { sample_rate_hz }
-import ../horse { Horse, Scene }
+import ../horse { Scene }
 import ../support/faint
+import ../support/traces { recording }
 import ../watched { Mark }
 
 type Way = supplied | totals_only | with_marks | turned_over | turned_over_with_marks
 
 const minute = 60 * sample_rate_hz
 const most_runs = 200
-const faint_hum: [i16; 10] = [1, 2, 2, 1, 0, -1, -2, -2, -1, 0]
 
 fn main() -> u8 {
   // The calm horse's samples are often equal, and the staircase's are as equal as they may be.
   traces = [
-    ("a resting horse", recording(Scene {})),
-    ("a galloping horse", recording(Scene { beats_per_minute: 240, offset: 20_000 })),
-    ("a calm horse", recording(Scene { hum: 0, drift: 0, noise: 1 })),
+    ("a resting horse", recording(Scene {}, minute)),
+    ("a galloping horse", recording(Scene { beats_per_minute: 240, offset: 20_000 }, minute)),
+    ("a calm horse", recording(Scene { hum: 0, drift: 0, noise: 1 }, minute)),
     ("a staircase", List.filled_by(minute, at => i16(at / 249 % 2 * 100))),
-    ("a faint hum", List.filled_by(minute, at => faint_hum[at % 10])),
-    ("a faint staircase", List.filled_by(minute, at => i16(at / 100))),
+    ("a faint hum", faint.hum(minute)),
+    ("a faint staircase", faint.staircase(minute)),
   ]
 
   var failures = 0
@@ -29,7 +29,7 @@ fn main() -> u8 {
   }
 
   for seed in 0..100 {
-    failures += count_too_slow("faint trace {seed}", faint.trace(seed, minute), fewest_runs: 5)
+    failures += count_too_slow("faint trace {seed}", faint.drawn(seed, minute), fewest_runs: 5)
   }
 
   Console.print("{failures} were over the limit")
@@ -62,12 +62,6 @@ fn count_too_slow(name: Str, trace: [i16], fewest_runs: Size) -> Int {
 
 fn is_over_limit(best: [Duration; 5]) -> Bool {
   best.any(taken => taken > best[Int(Way.supplied)] * 2)
-}
-
-fn recording(scene: Scene) -> List<i16> {
-  var racehorse = Horse(scene), samples = List.filled(minute, i16(0))
-  racehorse.fill(edit samples)
-  samples
 }
 
 fn time(way: Way, trace: [i16], chunk_size: Size) -> Duration {

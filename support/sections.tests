@@ -1,6 +1,10 @@
-// Shapes what a test has drawn, so that one set of parameters serves each length of cascade.
-import ./design { Coefficients }
+// Sections for tests to make cascades from.
+import ../design { Coefficients, Feedforward }
 
+// A section that only multiplies its input.
+pub fn gain(b0: Feedforward) -> Coefficients { Coefficients { b0, b1: 0, b2: 0, a1: 0, a2: 0 } }
+
+// The first n of what a test has drawn, so that one set of parameters serves each length.
 pub fn leading<n, T: Plain>(items: [T]) -> [T; n] {
   var first = [items[0]; n]
   for k in 0..n { first[k] = items[k] }
