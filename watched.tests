@@ -1,41 +1,11 @@
-import random
 import ./horse { LeadOff, Scene }
-import ./reference/plain_watched { Watched }
+import ./reference/plain_watched
 import ./support/faint
 import ./reference/floating
+import ./support/pieces { Length, Piece, Pieces, Watch, trace_of }
 import ./support/restart
-import ./support/traces { recording }
-
-fn wobble(on: i16, size: Size) -> List<i16> { List.filled_by(size, at => on + i16(10 * (at % 2))) }
-
-fn held(sample: i16, size: Size) -> List<i16> { List.filled(size, sample) }
-
-fn Filter.by_steps(edit self, trace: [i16]) -> Watched {
-  var samples = List<i16>(), marks = List<Mark>()
-  for sample in trace {
-    output = @step(sample)
-    samples.push(output.sample)
-    marks.push(output.mark)
-  }
-
-  Watched { samples, marks, totals: @totals }
-}
-
-fn watch(trace: [i16], settings: Settings = Settings {}) -> Watched {
-  var filter = for_mains(:hz50, settings)
-  filter.by_steps(trace)
-}
-
-// Each stretch of one mark, with the number of its last sample, counting from 1.
-fn Watched.stretches(self) -> List<(Mark, Int)> {
-  var found = List<(Mark, Int)>()
-  for at, mark in @marks {
-    if mark is :lost { expect @samples[at] == 0 }
-    if @marks.get(at + 1) != mark { found.push((mark, at + 1)) }
-  }
-
-  found
-}
+import ./support/traces { held, off_for_two_seconds, recording, wobble }
+import ./support/watching { Watched, by_steps, expect_same_as_steps, new_filter, watch }
 
 test "a recording that starts on an offset is picked up after 50 samples" {
   watched = watch(wobble(20_000, 1000))
@@ -48,8 +18,6 @@ test "a recording that starts on an offset is picked up after 50 samples" {
 test "a baseline of minus a half goes up to 0" {
   expect watch(List.filled_by(1000, at => i16(at % 2 - 1))).samples[50..54] == [-1, 0, -1, 0]
 }
-
-fn off_for_two_seconds() -> List<i16> { wobble(0, 1000) + held(32767, 1000) + wobble(0, 1000) }
 
 test "a lead at its rail is lost, and so is the jump back" {
   watched = watch(off_for_two_seconds())
@@ -178,49 +146,11 @@ test "rails out of order are refused, and so is a largest jump under 1" {
   expect for_mains(:hz60, Settings { low_rail: 99, high_rail: 100, largest_jump: 1 }) succeeds
 }
 
-// A trace is drawn in pieces, whose lengths are often near those that the rules turn on.
-type Length = brief(u8) | near_wait(Nudge) | near_stuck(Nudge) | near_settled(Nudge) | long(u8)
-type Nudge = Int where -2 <= it <= 2
-type Piece = live(i16, u8, Length) | stuck(i16, Length) | stuck_on_last(Length) | spike(i16)
-type Pieces = List<Piece> where it.size <= 10
-
-table Watch | settings: Settings {
-  usual     | Settings {}
-  narrow    | Settings { low_rail: -2048, high_rail: 2047, largest_jump: 400 }
-  lenient   | Settings { largest_jump: 65535 }
-}
-
-fn Length.size(self) -> Size {
-  match self {
-    :brief(size) => Int(size)
-    :near_wait(nudge) => 50 + nudge
-    :near_stuck(nudge) => 249 + nudge
-    :near_settled(nudge) => 550 + nudge
-    :long(more) => 600 + Int(more)
-  }
-}
-
-fn trace_of(pieces: [Piece]) -> List<i16> {
-  var trace = List<i16>(), rng = random.new(1)
-  for piece in pieces {
-    trace += match piece {
-      :live(center, spread, length) => List.filled_by(length.size(), _ => {
-        i16((Int(center) + rng.below(Int(spread) + 2)).clamp(-32766, 32765) - rng.below(2))
-      })
-      :stuck(sample, length) => held(sample, length.size())
-      :stuck_on_last(length) => held(trace.last() else 0, length.size())
-      :spike(sample) => held(sample, 1)
-    }
-  }
-
-  trace
-}
-
 test "it agrees with the plain version" (mains: Mains, kind: Watch, pieces: Pieces) {
   var filter = for_mains(mains, kind.settings)
   trace = trace_of(pieces)
   never_turned = List.filled(trace.size, false)
-  expect filter.by_steps(trace)
+  expect by_steps(edit filter, trace)
     == plain_watched.watch(heart_filter.for_mains(mains).taps, kind.settings, trace, never_turned)
 }
 
@@ -254,16 +184,16 @@ test "a restart is a supplied filter that really came to rest on the baseline" (
 ) {
   (trace, settings) = (trace_of(pieces), Watch.lenient.settings)
   var filter = for_mains(mains, settings)
-  watched = filter.by_steps(trace)
-  for stretch in plain_watched.stretches(settings, trace) {
+  watched = by_steps(edit filter, trace)
+  for restarted in plain_watched.restarts(settings, trace) {
     var supplied = heart_filter.for_mains(mains)
-    var rest = held(stretch.baseline, 5000 + 2 * Int(waited))
+    var rest = held(restarted.baseline, 5000 + 2 * Int(waited))
     _ = supplied.process(edit rest)
     expect supplied.is_at_rest()
 
-    var expected = copy trace[stretch.start..stretch.end]
+    var expected = copy trace[restarted.start..restarted.end]
     _ = supplied.process(edit expected)
-    expect watched.samples[stretch.start..stretch.end] == expected
+    expect watched.samples[restarted.start..restarted.end] == expected
   }
 }
 
@@ -272,11 +202,11 @@ test "settling and good samples are within tolerance" (mains: Mains, kind: Watch
   sign = each(1.0, -1.0)
   filter.set_turned_over(sign < 0.0)
   trace = trace_of(pieces) + wobble(-32_000, 300) + wobble(32_000, 300)
-  watched = filter.by_steps(trace)
-  for stretch in plain_watched.stretches(kind.settings, trace) {
+  watched = by_steps(edit filter, trace)
+  for restarted in plain_watched.restarts(kind.settings, trace) {
     var reference = floating.Cascade.new(heart_filter.for_mains(mains).taps)
-    for at in stretch.start..stretch.end {
-      exact = sign * reference.step(F64(trace[at]) - F64(stretch.baseline))
+    for at in restarted.start..restarted.end {
+      exact = sign * reference.step(F64(trace[at]) - F64(restarted.baseline))
       if watched.marks[at] is not :clipped {
         expect (F64(watched.samples[at]) - exact).abs() <= floating.tolerance
       }
@@ -322,28 +252,6 @@ test "a filter that says it's at rest gives zeros until its input changes" (
     }
 
     was_at_rest = filter.is_at_rest()
-  }
-}
-
-// Feeds a trace in chunks of these sizes, over and over. After each one, both ways of taking a
-// chunk have to agree with `step` on everything.
-fn expect_same_as_steps(fresh: Filter, trace: [i16], sizes: [Size]) {
-  var stepped = copy fresh, marked = copy fresh, unmarked = copy fresh, at = 0
-  while at < trace.size {
-    for size in sizes {
-      input = trace[at..min(at + size, trace.size)]
-      at += input.size
-      expected = stepped.by_steps(input)
-
-      var samples = copy input, marks = List.filled(input.size, Mark.clipped)
-      marked.process_and_mark(edit samples, edit marks)
-      expect Watched { samples, marks, totals: marked.totals } == expected
-
-      var only_samples = copy input
-      unmarked.process(edit only_samples)
-      expect only_samples == expected.samples
-      expect marked == stepped and unmarked == stepped
-    }
   }
 }
 
@@ -427,20 +335,9 @@ test "a faint trace agrees with the plain version, in steps and in chunks" (
   expect_same_as_steps(filter, trace, [1 + length.size()])
 
   never_turned = List.filled(trace.size, false)
-  expect filter.by_steps(trace)
+  expect by_steps(edit filter, trace)
     == plain_watched.watch(heart_filter.for_mains(mains).taps, Settings {}, trace, never_turned)
   expect filter.totals == Totals { lost: 50, settling: 500, good: 1450 }
-}
-
-fn turned_filter(settings: Settings = Settings {}) -> Filter {
-  var filter = for_mains(:hz50, settings)
-  filter.set_turned_over(true)
-  filter
-}
-
-fn watch_turned(trace: [i16], settings: Settings = Settings {}) -> Watched {
-  var filter = turned_filter(settings)
-  filter.by_steps(trace)
 }
 
 test "a filter that's turned over gives the opposite sign, however often it's told to" {
@@ -449,23 +346,24 @@ test "a filter that's turned over gives the opposite sign, however often it's to
   for _ in 0..each(1, 2) { filter.set_turned_over(true) }
   expect filter.is_turned_over()
 
-  watched = filter.by_steps(wobble(20_000, 1000))
+  watched = by_steps(edit filter, wobble(20_000, 1000))
   expect watched.stretches() == [(:lost, 50), (:settling, 550), (:good, 1000)]
   expect watched.samples[50..54] == [5, -5, 5, -5]
 }
 
 test "turned over, the baseline still goes by the input" {
-  expect watch_turned(List.filled_by(1000, at => i16(at % 2 - 1))).samples[50..54] == [1, 0, 1, 0]
+  trace = List.filled_by(1000, at => i16(at % 2 - 1))
+  expect watch(trace, is_turned_over: true).samples[50..54] == [1, 0, 1, 0]
 }
 
 test "the switch applies from the next sample, and loses nothing" {
   trace = wobble(0, 1000) + wobble(1000, 1000)
   var filter = for_mains(:hz50)
-  before = filter.by_steps(trace[..1002])
+  before = by_steps(edit filter, trace[..1002])
   filter.set_turned_over(true)
-  during = filter.by_steps(trace[1002..1100])
+  during = by_steps(edit filter, trace[1002..1100])
   filter.set_turned_over(false)
-  after = filter.by_steps(trace[1100..])
+  after = by_steps(edit filter, trace[1100..])
 
   samples = before.samples + during.samples + after.samples
   expect samples[1000..1004] == [919, 884, -927, -941]
@@ -476,19 +374,21 @@ test "the switch applies from the next sample, and loses nothing" {
 }
 
 test "a filter stays turned over through a loss, in steps or in chunks" {
-  var filter = turned_filter()
-  watched = filter.by_steps(off_for_two_seconds())
+  var filter = new_filter(is_turned_over: true)
+  watched = by_steps(edit filter, off_for_two_seconds())
   expect watched.stretches()[2..4] == [(:good, 1000), (:lost, 2051)]
   expect watched.samples[2051..2055] == [-5, 5, -5, 5]
   expect watched.totals == Totals { lost: 1101, settling: 1000, clipped: 0, good: 899, dropouts: 1 }
   expect filter.is_turned_over()
-  expect_same_as_steps(turned_filter(), off_for_two_seconds(), [each(Size(7), 250)])
+  expect_same_as_steps(new_filter(is_turned_over: true), off_for_two_seconds(), [
+    each(Size(7), 250),
+  ])
 }
 
 test "turned over, the rails still go by the input" {
   var trace = wobble(2000, 2000)
   trace[999] = 4095
-  watched = watch_turned(trace, Settings { low_rail: 0, high_rail: 4095 })
+  watched = watch(trace, Settings { low_rail: 0, high_rail: 4095 }, is_turned_over: true)
   expect watched.stretches()[1..4] == [(:settling, 550), (:good, 999), (:lost, 1050)]
   expect watched.samples[1050..1054] == [5, -5, 5, -5]
   expect watched.totals.dropouts == 1
@@ -496,7 +396,7 @@ test "turned over, the rails still go by the input" {
 
 test "a horse whose leads are swapped comes out the right way up" {
   trace = recording(Scene {}, 20_000)
-  (upright, turned) = (watch(trace), watch_turned(trace.map(sample => -sample)))
+  (upright, turned) = (watch(trace), watch(trace.map(sample => -sample), is_turned_over: true))
   expect turned.marks == upright.marks
   for at, sample in turned.samples { expect (Int(sample) - Int(upright.samples[at])).abs() <= 1 }
 
@@ -507,22 +407,22 @@ test "a horse whose leads are swapped comes out the right way up" {
 test "turned over, an overload has the opposite sign and never wraps" {
   (from, clipped_to) = each((i16(30_000), i16(32767)), (-30_000, -32767))
   (trace, settings) = (wobble(from, 1000) + wobble(-from, 1000), Watch.lenient.settings)
-  watched = watch_turned(trace, settings)
+  watched = watch(trace, settings, is_turned_over: true)
   expect watched.stretches()[2..] == [(:good, 1000), (:clipped, 1060), (:good, 2000)]
   expect watched.samples[1000..1060] == held(clipped_to, 60)
-  expect_same_as_steps(turned_filter(settings), trace, [250])
+  expect_same_as_steps(new_filter(settings, is_turned_over: true), trace, [250])
 }
 
 test "a dip that only reaches full scale is clipped by being turned over" {
   (lead_in, mark) = each((100, Mark.settling), (1000, :good))
   (trace, settings) = (wobble(30_000, lead_in) + wobble(-1992, 50), Watch.lenient.settings)
-  (upright, turned) = (watch(trace, settings), watch_turned(trace, settings))
+  (upright, turned) = (watch(trace, settings), watch(trace, settings, is_turned_over: true))
 
   dip = lead_in + 8
   expect upright.samples[dip] == -32768 and upright.marks[dip] == mark
   expect turned.samples[dip] == 32767 and turned.marks[dip] is :clipped
   expect upright.totals.clipped == 0 and turned.totals.clipped == 1
-  expect_same_as_steps(turned_filter(settings), trace, [each(Size(1), 7, 250)])
+  expect_same_as_steps(new_filter(settings, is_turned_over: true), trace, [each(Size(1), 7, 250)])
 }
 
 // The tests from here on hold README.md's limits, under "Before you trust a mark", to what happens.
@@ -558,22 +458,18 @@ test "a lower largest jump catches that shift, and not the horse's own beats" {
     == [(:lost, 50), (:settling, 550), (:good, 30_000)]
 }
 
-fn totals_of(scene: Scene, settings: Settings = Settings {}) -> Totals {
-  var filter = for_mains(scene.mains, settings), samples = recording(scene, 30_000)
-  filter.process(edit samples)
-  filter.totals
-}
-
 test "strong hum loses the whole trace with no dropout, and a higher largest jump brings it back" {
-  scene = Scene { mains: :hz60, hum: 6000 }
-  expect totals_of(scene) == Totals { lost: 30_000 }
-  expect totals_of(scene, Settings { largest_jump: 10_000 })
+  trace = recording(Scene { mains: :hz60, hum: 6000 }, 30_000)
+  expect watch(trace, mains: :hz60).totals == Totals { lost: 30_000 }
+  expect watch(trace, Settings { largest_jump: 10_000 }, :hz60).totals
     == Totals { lost: 50, settling: 500, good: 29_450 }
 }
 
 test "the default largest jump allows a hum of 5,000 at 60 Hz and 6,000 at 50, but not 1,000 more" {
   (mains, hum) = each((Mains.hz60, u16(5000)), (Mains.hz50, u16(6000)))
   scene = Scene { mains, hum, beats_per_minute: each(20, 36, 250) }
-  expect totals_of(scene) == Totals { lost: 50, settling: 500, good: 29_450 }
-  expect totals_of(Scene { ..scene, hum: hum + 1000 }).lost > 10_000
+  allowed = recording(scene, 30_000)
+  too_strong = recording(Scene { ..scene, hum: hum + 1000 }, 30_000)
+  expect watch(allowed, mains: mains).totals == Totals { lost: 50, settling: 500, good: 29_450 }
+  expect watch(too_strong, mains: mains).totals.lost > 10_000
 }

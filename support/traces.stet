@@ -7,3 +7,12 @@ pub fn recording(scene: Scene, size: Size) -> List<i16> {
   racehorse.fill(edit samples)
   samples
 }
+
+// A trace with no bad samples, which goes up and down by 10.
+pub fn wobble(on: i16, size: Size) -> List<i16> {
+  List.filled_by(size, at => on + i16(10 * (at % 2)))
+}
+
+pub fn held(sample: i16, size: Size) -> List<i16> { List.filled(size, sample) }
+
+pub fn off_for_two_seconds() -> List<i16> { wobble(0, 1000) + held(32767, 1000) + wobble(0, 1000) }
