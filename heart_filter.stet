@@ -23,8 +23,8 @@ pub const sample_rate_hz = 500
 // A silent cascade is cleared once every section has stayed within 1/16 of a count for 500 samples.
 // The level has to be above any oscillation that rounding can keep up, or it might never be
 // reached. The wait has to be long, because a slow swing is small too while it's crossing zero.
-const negligible_level = one_count / 16
-const samples_before_clearing = 500
+internal const negligible_level = one_count / 16
+internal const samples_before_clearing = 500
 
 type QuietSamples = Int where 0 <= it < samples_before_clearing
 

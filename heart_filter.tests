@@ -6,6 +6,8 @@ import ./reference/plain
 import ./support/faint
 import ./reference/floating
 
+const ten_seconds = 10 * sample_rate_hz
+
 // A trace is drawn as runs of one value, so that a short input has steps, overloads and silences.
 type Run = brief(i16, u8) | long(i8, u8)
 type Runs = List<Run> where it.size <= 24
@@ -239,7 +241,7 @@ test "a section that saturates is reported, even if the output is in range" {
   expect output == plain.Filtered { samples: [100, 8192, -8192], clipped: 2 }
 }
 
-// The size of a tone that comes out, as a part of what went in, once the filter has settled.
+// The size of a tone that comes out, as a part of what went in, once its start has died away.
 fn gain_at(mains: Mains, hz: F64) -> F64 {
   tone = List.filled_by(2 * ten_seconds, at => 10_000.0 * (tau * hz * F64(at) / 500.0).sin())
   input = tone.map(value => i16(value.round().to_int_clamped(-32768, 32767)))
@@ -280,12 +282,10 @@ test "noise of any size is within tolerance" {
 
 test "the input that drives a section hardest doesn't saturate it" {
   mains = each(Mains.all)
-  response = impulse_response(for_mains(mains).taps[..each(1..=4)])[..3000]
+  response = floating.impulse_response(for_mains(mains).taps[..each(1..=4)])[..3000]
   hardest = response.reversed().map(h => if h < 0.0 { i16(-32768) } else { i16(32767) })
   expect worst_error(mains, hardest + List.filled(1000, i16(0))) <= floating.tolerance
 }
-
-const ten_seconds = 10 * sample_rate_hz
 
 test "any trace is at rest ten seconds after it stops" (mains: Mains, runs: Runs, offset: i16) {
   held = each(i16(0), offset)
@@ -327,110 +327,4 @@ test "a slow rise isn't mistaken for silence" {
   // This low-pass section takes over 500 samples to get past the negligible level.
   slow = Coefficients { ..gain(unity / 16384), a1: unity / 16384 - unity }
   expect filtered(Cascade.new([slow]), List.filled(20_000, i16(1))).samples.last() == 1
-}
-
-// The tests above try some inputs. These work out the worst case over all of them, from impulse
-// responses: a linear filter's output is at most its largest input times its response's total size.
-// A clearing leaves the filter as if its input had always been held, so that's just another input.
-
-// By the end of these 20 seconds, the slowest response has fallen by a factor of 10^19.
-fn impulse_response(cascade: [Coefficients]) -> List<F64> {
-  var reference = floating.Cascade.new(cascade)
-  List.filled_by(2 * ten_seconds, i => reference.step(if i == 0 { 1.0 } else { 0.0 }))
-}
-
-fn total_size(response: [F64]) -> F64 { response.sum(h => h.abs()) }
-
-// The most that rounding can move the last section's output, in levels. Each section adds the
-// change in its remainder, which is within half a level of a constant, just ahead of its own
-// feedback.
-fn worst_rounding(cascade: [Coefficients]) -> F64 {
-  var worst = 0.0
-  for k, taps in cascade {
-    var path = copy cascade[k..]
-    path[0] = Coefficients { ..taps, b0: unity, b1: -unity, b2: 0 }
-    worst += total_size(impulse_response(path)) / 2.0
-  }
-
-  worst
-}
-
-fn dot(a: [F64], b: [F64]) -> F64 {
-  var total = 0.0
-  for at, x in a { total += x * b[at] }
-  total
-}
-
-// While the input is silent, a cascade's exact output is some mix of two ringings for each section.
-// These are mixed again to be orthonormal over the wait for clearing, with which they begin.
-fn ringings(cascade: [Coefficients]) -> List<List<F64>> {
-  var basis = List<List<F64>>()
-  for taps in cascade {
-    for (b0, b1) in [(unity, 0), (0, unity)] {
-      var ringing = impulse_response([Coefficients { ..taps, b0, b1, b2: 0 }])
-      for earlier in basis {
-        overlap = dot(ringing[..samples_before_clearing], earlier)
-        for at, edit value in ringing { value -= overlap * earlier[at] }
-      }
-
-      length = dot(ringing[..samples_before_clearing], ringing).sqrt()
-      expect length > 0.1  // Two sections with the same poles would ring in other ways too.
-      basis.push(ringing.map(value => value / length))
-    }
-  }
-
-  basis
-}
-
-// The most that the floating-point version can still give, in levels, of what's been cleared.
-//
-// Through a wait, the exact output since the last clearing was negligible but for rounding. That
-// limits the size of its mix of ringings, and so, by Cauchy-Schwarz, each of its later samples.
-// Clearings are at least a wait apart, and what's left of each is added up.
-fn worst_clearing(cascade: [Coefficients]) -> F64 {
-  largest = F64(negligible_level) + worst_rounding(cascade)
-  mix = largest * F64(samples_before_clearing).sqrt()
-  basis = ringings(cascade)
-
-  var worst_from_here = 0.0, total = 0.0
-  for at in reverse samples_before_clearing..basis[0].size {
-    worst_from_here = max(worst_from_here, mix * basis.sum(ringing => ringing[at].powi(2)).sqrt())
-    if at % samples_before_clearing == 0 { total += worst_from_here }
-  }
-
-  total
-}
-
-test "real clearings lose something, but no more than that worst case" {
-  var filter = for_mains(each(Mains.all)), reference = floating.Cascade.new(filter.taps)
-  var worst = 0.0
-  for blip in [i16(1), -2, 3, -7, 20, -150, 32767] {
-    for sample in List.filled(40, blip) + List.filled(ten_seconds, i16(0)) {
-      exact = reference.step(F64(sample))
-      _ = filter.step(sample)
-      if filter.is_at_rest() { worst = max(worst, exact.abs() * F64(one_count)) }
-    }
-  }
-
-  expect 1.0 < worst <= worst_clearing(filter.taps)
-}
-
-test "worst case: no input saturates a section of the supplied filters" {
-  cascade = copy for_mains(each(Mains.all)).taps[..each(1..=4)]
-  largest = 32768.0 * F64(one_count) * total_size(impulse_response(cascade))
-  expect largest + worst_rounding(cascade) < F64(biquad.highest_level)
-}
-
-test "worst case: rounding and clearing together are within tolerance" {
-  cascade = for_mains(each(Mains.all)).taps
-  levels = worst_rounding(cascade) + worst_clearing(cascade)
-  expect 0.5 + levels / F64(one_count) <= floating.tolerance
-}
-
-test "worst case: every section is negligible in time to be cleared within ten seconds" {
-  cascade = copy for_mains(each(Mains.all)).taps[..each(1..=4)]
-  tail = total_size(impulse_response(cascade)[ten_seconds - samples_before_clearing - 2..])
-
-  // An earlier sample can differ from the one that's held by twice full scale.
-  expect 65535.0 * F64(one_count) * tail + worst_rounding(cascade) < F64(negligible_level)
 }

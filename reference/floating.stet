@@ -34,3 +34,11 @@ pub fn Cascade.step(edit self, sample: F64) -> F64 {
 
   value
 }
+
+// That's 20 seconds, in which the supplied filters' slowest response falls by a factor of 10^19.
+const response_size = 10_000
+
+pub fn impulse_response(cascade: [Coefficients]) -> List<F64> {
+  var filter = Cascade.new(cascade)
+  List.filled_by(response_size, i => filter.step(if i == 0 { 1.0 } else { 0.0 }))
+}
