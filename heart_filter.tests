@@ -261,6 +261,10 @@ test "the supplied filters have the cutoff and the notches that the README gives
   }
 }
 
+test "500 microvolts of hum that's 0.2 Hz off its frequency leave about 50" {
+  expect (500.0 * gain_at(:hz50, 50.2) - 50.0).abs() < 1.0
+}
+
 // The furthest that any output is from the floating-point version's, once that's clipped too.
 fn worst_error(mains: Mains, samples: [i16]) -> F64 {
   var filter = for_mains(mains), reference = floating.Cascade.new(filter.taps), worst = 0.0

@@ -50,6 +50,16 @@ test "a stuck input is lost and at rest from its 250th sample" {
   }
 }
 
+test "an input at a rail is lost at once, but only at rest from its 250th sample" {
+  var filter = for_mains(:hz50)
+  for at, sample in held(32767, 250) + [i16(0)] {
+    _ = filter.step(sample)
+    expect filter.is_at_rest() == (at + 1 == 250)
+  }
+
+  expect filter.totals == Totals { lost: 251 }
+}
+
 test "249 equal samples lose nothing" {
   watched = watch(wobble(0, 1000) + held(5, 249) + wobble(0, 751))
   expect watched.stretches() == [(:lost, 50), (:settling, 550), (:good, 2000)]
@@ -108,6 +118,20 @@ test "rails out of order are refused, and so is a largest jump under 1" {
 
   expect for_mains(:hz50, Settings { largest_jump: each(0, -1) }) fails :jump_too_small
   expect for_mains(:hz60, Settings { low_rail: 99, high_rail: 100, largest_jump: 1 }) succeeds
+}
+
+test "a refusal says what's wrong, and names the rails first" {
+  (low_rail, words) = each(
+    (100, "the low rail has to be below the high rail"),
+    (99, "the largest jump has to be at least 1"),
+  )
+
+  _ = for_mains(:hz50, Settings { low_rail, high_rail: 100, largest_jump: 0 }) catch problem {
+    expect "{problem}" == words
+    return
+  }
+
+  panic("the settings weren't refused")
 }
 
 test "it agrees with the plain version" (mains: Mains, kind: Watch, pieces: Pieces) {

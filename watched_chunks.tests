@@ -79,3 +79,14 @@ test "a faint trace agrees with the plain version, in steps and in chunks" (
     == plain_watched.watch(heart_filter.for_mains(mains).taps, Settings {}, trace, never_turned)
   expect filter.totals == Totals { lost: 50, settling: 500, good: 1450 }
 }
+
+test "a 1 after 249 zeros comes through, but after 250 it's lost" {
+  kept = watch(held(0, 249) + [i16(1)])
+  expect kept.samples == held(0, 249) + [i16(1)] and kept.marks[249] is :settling
+  expect kept.totals == Totals { lost: 50, settling: 200 }
+
+  lost = watch(held(0, 250) + [i16(1)])
+  expect lost.stretches() == [(:lost, 50), (:settling, 249), (:lost, 251)]
+  expect lost.totals == Totals { lost: 52, settling: 199 }
+  expect_same_as_steps(for_mains(:hz50), held(0, each(249, 250)) + [i16(1)], [251])
+}

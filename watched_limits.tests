@@ -51,3 +51,33 @@ test "the default largest jump allows a hum of 5,000 at 60 Hz and 6,000 at 50, b
   expect watch(allowed, mains: mains).totals == Totals { lost: 50, settling: 500, good: 29_450 }
   expect watch(too_strong, mains: mains).totals.lost > 10_000
 }
+
+test "samples that the monitor clipped are lost, though the supplied filter doesn't count them" {
+  trace = recording(Scene { offset: 31_000 }, 30_000)
+  expect trace.count(sample => sample == 32767) == 8816
+
+  var supplied = heart_filter.for_mains(:hz50), samples = copy trace
+  expect supplied.process(edit samples) == 0
+
+  watched = watch(trace)
+  for at, sample in trace {
+    if sample == 32767 { expect watched.marks[at] is :lost }
+  }
+
+  expect watched.totals == Totals { lost: 15_831, settling: 2167, good: 12_002, dropouts: 2 }
+}
+
+test "a trace that's never good again can have one dropout, or 37" {
+  (spacing, dropouts) = each((551, 1), (552, 37))
+  var trace = recording(Scene {}, 30_000)
+  for at in 10_000..trace.size by spacing { trace[at] = 32767 }
+
+  watched = watch(trace)
+  expect watched.marks.find_last_where(mark => mark is :good) == 9999
+  expect watched.totals == Totals { lost: 1974, settling: 18_576, good: 9450, dropouts }
+}
+
+test "a horse with no hum, drift or noise is lost between its beats" {
+  watched = watch(recording(Scene { hum: 0, drift: 0, noise: 0 }, 30_000))
+  expect watched.totals == Totals { lost: 6733, settling: 18_000, good: 5267, dropouts: 35 }
+}

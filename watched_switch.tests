@@ -114,3 +114,12 @@ test "it agrees with the plain version, however the switch is set between chunks
   expect Watched { samples, marks, totals: filter.totals }
     == plain_watched.watch(heart_filter.for_mains(mains).taps, kind.settings, trace, turned)
 }
+
+test "turning over halfway through README.md's swapped leads points the main wave back down" {
+  var samples = recording(Scene {}, 10_000).map(sample => -sample), filter = for_mains(:hz50)
+  filter.process(edit samples[..5000])
+  filter.set_turned_over(true)
+  filter.process(edit samples[5000..])
+  expect samples[550..5000].max() == 1802 and samples[5000..].min() == -1793
+  expect filter.totals == Totals { lost: 50, settling: 500, good: 9450 }
+}
