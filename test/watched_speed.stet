@@ -1,6 +1,6 @@
 // Times healthy traces in the watched filter and in the supplied one, which it may take twice as
 // long as. Each time is the best of many short runs, taken in turn, so a busy machine is fair to
-// both.
+// both. It prints each named trace's worst timing, the drawn traces' worst, and all that are over.
 import ../heart_filter { sample_rate_hz }
 import ../horse { Scene }
 import ../support/faint
@@ -8,6 +8,9 @@ import ../support/traces { recording }
 import ../watched { Mark }
 
 type Way = supplied | totals_only | with_marks | turned_over | turned_over_with_marks
+
+// One trace's best time for each `Way`, in chunks of one size.
+data Timing { name: Text, chunk_size: Size, best: [Duration; 5] }
 
 const minute = 60 * sample_rate_hz
 const most_runs = 200
@@ -23,45 +26,57 @@ fn main() -> u8 {
     ("a faint staircase", faint.staircase(minute)),
   ]
 
-  var failures = 0
-  for (name, trace) in traces {
-    failures += count_too_slow(name, trace, fewest_runs: most_runs)
-  }
-
+  var groups = traces.map(((name, trace)) => time_each_size(name, trace, fewest_runs: most_runs))
+  var drawn = List<Timing>()
   for seed in 0..100 {
-    failures += count_too_slow("faint trace {seed}", faint.drawn(seed, minute), fewest_runs: 5)
+    drawn += time_each_size("faint trace {seed}", faint.drawn(seed, minute), fewest_runs: 5)
   }
 
-  Console.print("{failures} were over the limit")
-  if failures == 0 { 0 } else { 1 }
+  groups.push(drawn)
+  for group in groups {
+    worst = group.max_by(timing => timing.ratio()) else panic("each group has timings")
+    Console.print(worst.line())
+  }
+
+  timings = groups.flat_map(group => group)
+  too_slow = timings.filter(timing => timing.is_over_limit())
+  for timing in too_slow { Console.print("Over the limit: {timing.line()}") }
+  Console.print("{too_slow.size} of {timings.size} timings were over the limit")
+  if too_slow.is_empty() { 0 } else { 1 }
 }
 
-// Prints a trace's times for each size of chunk, and returns how many sizes were over the limit.
-fn count_too_slow(name: Str, trace: [i16], fewest_runs: Size) -> Int {
-  var failures = 0
+fn time_each_size(name: Str, trace: [i16], fewest_runs: Size) -> List<Timing> {
+  var timings = List<Timing>()
   for chunk_size in [250, 251, 261, 500, 2048, minute] {
-    var best = [1h; 5]
+    var timing = Timing { name, chunk_size, best: [1h; 5] }
     for run in 0..most_runs {
-      if run >= fewest_runs and not is_over_limit(best) { break }
+      if run >= fewest_runs and not timing.is_over_limit() { break }
       for way in Way.all {
-        best[Int(way)] = min(best[Int(way)], time(way, trace, chunk_size))
+        timing.best[Int(way)] = min(timing.best[Int(way)], time(way, trace, chunk_size))
       }
     }
 
-    [supplied, totals_only, with_marks, turned_over, turned_over_with_marks] = best
-    Console.print(
-      "{name} in chunks of {chunk_size}: {per_sample(supplied)} ns a sample supplied, "
-        + "{per_sample(totals_only)} watched, {per_sample(with_marks)} with marks, "
-        + "{per_sample(turned_over)} and {per_sample(turned_over_with_marks)} turned over"
-    )
-    if is_over_limit(best) { failures += 1 }
+    timings.push(timing)
   }
 
-  failures
+  timings
 }
 
-fn is_over_limit(best: [Duration; 5]) -> Bool {
-  best.any(taken => taken > best[Int(Way.supplied)] * 2)
+// How many times as long as the supplied filter the slowest of the watched ways took.
+fn Timing.ratio(self) -> F64 {
+  [supplied, totals_only, with_marks, turned_over, turned_over_with_marks] = @best
+  slowest = max(max(totals_only, with_marks), max(turned_over, turned_over_with_marks))
+  slowest.float_seconds() / supplied.float_seconds()
+}
+
+fn Timing.is_over_limit(self) -> Bool { @best.any(taken => taken > @best[Int(Way.supplied)] * 2) }
+
+fn Timing.line(self) -> Text {
+  [supplied, totals_only, with_marks, turned_over, turned_over_with_marks] = @best
+  "{@name} in chunks of {@chunk_size}, {@ratio().to_fixed(2)} times as long: "
+    + "{per_sample(supplied)} ns a sample supplied, "
+    + "{per_sample(totals_only)} watched, {per_sample(with_marks)} with marks, "
+    + "{per_sample(turned_over)} and {per_sample(turned_over_with_marks)} turned over"
 }
 
 fn time(way: Way, trace: [i16], chunk_size: Size) -> Duration {
