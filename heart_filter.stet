@@ -6,8 +6,8 @@ pub module
 
 must only panic explicitly
 
-part cascade/blocks, cascade/clearing, cascade/supplied, cascade/terms, cascade/uncounted
-part proofs/blocks, proofs/chunks, proofs/offset, proofs/rest, proofs/uncounted
+part cascade/blocks, cascade/clearing, cascade/never_cleared, cascade/supplied, cascade/terms
+part proofs/blocks, proofs/chunks, proofs/never_cleared, proofs/offset, proofs/rest
 
 import ./biquad { fraction_bits, is_in_range, one_count }
 import ./design { Coefficients }

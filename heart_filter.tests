@@ -190,14 +190,14 @@ test "a live trace goes through the lanes, even if it clips" {
   expect_lanes_are_used(cascade_of<8>(), trace)
 }
 
-test "a faint trace goes through the lanes, if quiet samples aren't counted" (
+test "a faint trace goes through the lanes, if the cascade is never cleared" (
   mains: Mains,
   seed: Int,
 ) {
-  var filter = for_mains(mains)
+  var filter = NeverCleared(for_mains(mains))
   for input in faint.drawn(seed, 3000).chunks(250) {
-    var block = copy input, levels = [i32(0); 250]
-    expect filter.process_in_lanes(edit block, edit levels, is_counting: false) == 0
+    var block = copy input
+    expect filter.process_in_lanes(edit block) == 0
   }
 }
 

@@ -7,7 +7,7 @@ must only panic explicitly
 
 part proofs/watched_chunks, proofs/watched_rules
 
-import ./heart_filter { Cascade, Mains }
+import ./heart_filter { Cascade, Mains, NeverCleared }
 import ./lead { Lead, longest_block }
 
 pub type Settings = lead.Settings
@@ -41,10 +41,7 @@ pub type Filter { tracker: Tracker, pub readonly totals: Totals }
 
 // All that decides a filter's samples and marks. The cascade is stale while the lead is waiting.
 // Only the output is ever turned over, so the lead and the cascade know nothing of the switch.
-type Tracker { lead: Lead, cascade: Cascade<4>, is_turned_over: Bool = false }
-  // A stuck input is lost long before the cascade could be cleared, so it counts no quiet samples.
-  // A count would keep a faint trace out of the lanes.
-  claim @cascade == @cascade.uncounted()
+type Tracker { lead: Lead, cascade: NeverCleared<4>, is_turned_over: Bool = false }
 
 // The watched filter for a stable with this mains.
 pub fn for_mains(mains: Mains, settings: Settings = Settings {}) -> Filter fails Problem {
@@ -54,8 +51,8 @@ pub fn for_mains(mains: Mains, settings: Settings = Settings {}) -> Filter fails
   if settings.low_rail >= settings.high_rail { fail Problem.rails_out_of_order }
   if settings.largest_jump < 1 { fail Problem.jump_too_small }
 
-  tracker = Tracker { lead: Lead.new(settings), cascade: heart_filter.for_mains(mains) }
-  Filter { tracker, totals: Totals {} }
+  cascade = NeverCleared(heart_filter.for_mains(mains))
+  Filter { tracker: Tracker { lead: Lead.new(settings), cascade }, totals: Totals {} }
 }
 
 // Whether the input has been stuck for 250 samples, so that the output is zero until it changes.
@@ -166,8 +163,8 @@ fn Tracker.process_healthy(edit self, edit samples: [i16]) -> Bool {
       and start.lead.is_healthy_through(input)
       and @lead == start.lead.after(input)
       and @is_turned_over == start.is_turned_over
-      and @cascade == start.cascade.after(input).uncounted()
-      and start.cascade.clipped_in(input) == 0
+      and @cascade == NeverCleared(start.cascade.inner.after(input))
+      and start.cascade.inner.clipped_in(input) == 0
       and every i in 0..input.size { samples[i] == start.signed_output_at(input, i) }
   } else {
     self == start and samples == input
@@ -179,7 +176,7 @@ fn Tracker.process_healthy(edit self, edit samples: [i16]) -> Bool {
   var cascade = copy @cascade, buffer = [i16(0); longest_block]
   edit output = buffer[..samples.size]
   output.copy_from(samples)
-  if cascade.process_uncounted(edit output) > 0 { return false }
+  if cascade.process(edit output) > 0 { return false }
   if @is_turned_over and not turn_block_over(edit output) { return false }
 
   samples.copy_from(output)
@@ -217,11 +214,14 @@ inline fn Tracker.step(edit self, sample: i16) -> Output {
 
   // A bad sample starts a wait. The sample that ends one is lost too, and restarts the cascade.
   if before.is_waiting() or @lead.is_waiting() {
-    if not @lead.is_waiting() { @cascade = @cascade.resting_on(@lead.baseline()) }
+    if not @lead.is_waiting() {
+      @cascade = NeverCleared(@cascade.inner.resting_on(@lead.baseline()))
+    }
+
     return Output { sample: 0, mark: :lost }
   }
 
-  filtered = @cascade.step_uncounted(sample)
+  filtered = @cascade.step(sample)
   output = Output {
     sample: filtered.sample,
     mark: if filtered.is_clipped { :clipped } else { unclipped_mark(before) },
@@ -280,7 +280,7 @@ fn Tracker.stepped(self, sample: i16) -> (Tracker, Output) {
 spec fn Tracker.signed_output_at(self, samples: [i16], i: Int) -> Int {
   require 0 <= i < samples.size
 
-  sample = Int(@cascade.output_at(samples, i).sample)
+  sample = Int(@cascade.inner.output_at(samples, i).sample)
   if @is_turned_over { -sample } else { sample }
 }
 

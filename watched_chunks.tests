@@ -64,7 +64,7 @@ test "a faint staircase is healthy, and its steps come through" {
   expect_same_as_steps(for_mains(:hz50), trace, [each(Size(500), trace.size)])
 }
 
-// The plain version counts quiet samples, which the watched filter doesn't.
+// The plain version has the clearing rule, which the watched filter's cascade doesn't.
 test "a faint trace agrees with the plain version, in steps and in chunks" (
   mains: Mains,
   seed: Int,

@@ -52,7 +52,7 @@ fn block_size(samples: [i16]) -> Size {
   samples.size
 }
 
-// Zeroes the leading samples that would leave the filter at rest, and returns how many there are.
+// Filters the leading samples that leave the filter at rest, and returns how many there are.
 fn Cascade.rest_through<n>(edit self, edit samples: [i16]) -> Size {
   spec start = old self
   spec input = old samples
@@ -60,13 +60,28 @@ fn Cascade.rest_through<n>(edit self, edit samples: [i16]) -> Size {
   claim start.filters(input[..result], samples[..result], 0, self)
   claim samples[result..] == input[result..]
 
+  count = @zero_rest(edit samples)
+  if count > 0 {
+    @quiet_samples = (@quiet_samples + count) % samples_before_clearing
+  }
+
+  count
+}
+
+// Zeroes those samples, but leaves it to the caller to count them as quiet.
+inline fn Cascade.zero_rest<n>(self, edit samples: [i16]) -> Size {
+  spec input = old samples
+  spec quiet_samples = (@quiet_samples + result) % samples_before_clearing
+  claim result <= samples.size
+  claim @filters(input[..result], samples[..result], 0, Cascade { ..self, quiet_samples })
+  claim samples[result..] == input[result..]
+
   held = samples.first() else return 0
   if Int(held) * one_count != @inputs.last or not @is_at_rest() { return 0 }
 
   count = leading_run(samples, held)
-  proof rests(start, input[..count])
+  proof rests(self, input[..count])
   samples[..count].fill(0)
-  @quiet_samples = (@quiet_samples + count) % samples_before_clearing
   count
 }
 
@@ -80,35 +95,39 @@ simd fn leading_run(samples: [i16], held: i16) -> Size {
 
 // Filters a block with its sections side by side. They can't saturate or count quiet samples that
 // way, so if either may be needed, it changes nothing and returns none.
-simd fn Cascade.process_in_lanes<n>(
-  edit self,
-  edit samples: [i16],
-  edit levels: [i32],
-  is_counting: Bool = true,
-) -> Size? {
+simd fn Cascade.process_in_lanes<n>(edit self, edit samples: [i16], edit levels: [i32]) -> Size? {
   require levels.size == samples.size
   spec start = old self
   spec input = old samples
   claim if result is some(clipped) { clipped <= samples.size }
   claim if result is some(clipped) and is_block(input) {
-    if is_counting {
-      start.filters(input, samples, clipped, self)
-    } else {
-      start.filters_uncounted(input, samples, clipped, self)
-    }
+    start.filters(input, samples, clipped, self)
   }
 
   claim if result is none { identical(self, start) and samples == input }
 
-  size = samples.size
-  if size < lanes.shortest_run(n) or @quiet_samples > 0 { return none }
+  if samples.size < lanes.shortest_run(n) or @quiet_samples > 0 { return none }
 
   sections = try lanes.run(@taps, @inputs, @sections, samples, edit levels)
 
   // If the last sample isn't quiet, any wait that began in this block has ended too.
-  if is_counting and sections.all(section => is_negligible(section.outputs.last)) { return none }
+  if sections.all(section => is_negligible(section.outputs.last)) { return none }
 
   proof if is_block(input) { lanes_agree(start, input, levels, sections) }
+  @finish_block(sections, levels, edit samples)
+}
+
+// Takes on the sections that the lanes left, and turns their levels into the block's samples.
+// Returns how many it clipped.
+inline fn Cascade.finish_block<n>(
+  edit self,
+  sections: [Section; n],
+  levels: [i32],
+  edit samples: [i16],
+) -> Size {
+  require levels.size == samples.size >= 2
+
+  size = samples.size
   @sections = sections
   @inputs = History {
     last: Int(samples[size - 1]) * one_count,

@@ -85,3 +85,16 @@ pub spec fn Cascade.filters<n>(
     and clipped == @clipped_in(input)
     and identical(end, @after(input))
 }
+
+// Whether a `Cascade` gives this output and clips this many samples, and is then `end` but for its
+// count of quiet samples.
+spec fn NeverCleared.filters<n>(
+  self,
+  input: [i16],
+  output: [i16],
+  clipped: Int,
+  end: NeverCleared<n>,
+) -> Bool {
+  after = @inner.after(input)
+  @inner.filters(input, output, clipped, after) and identical(end, NeverCleared(after))
+}

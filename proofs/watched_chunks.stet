@@ -19,7 +19,7 @@ internal proof fn carries_on(start: State, trace: [i16], cut: Int, end: Int) {
 // While nothing is bad or clipped, the lead and the cascade each go their own way.
 proof fn block_agrees(start: State, input: [i16], t: Int) {
   spec lead = start.tracker.lead
-  spec cascade = start.tracker.cascade
+  spec cascade = start.tracker.cascade.inner
   spec mark = unclipped_mark(lead)
 
   require 0 <= t <= input.size <= lead.block_room(), not lead.is_waiting()
@@ -30,7 +30,7 @@ proof fn block_agrees(start: State, input: [i16], t: Int) {
   spec now = start.after(input[..t])
   claim now.tracker.lead == lead.after(input[..t])
   claim now.tracker.lead.healthy_run == min(lead.healthy_run + t, 550)
-  claim now.tracker.cascade == cascade.after(input[..t]).uncounted()
+  claim now.tracker.cascade == NeverCleared(cascade.after(input[..t]))
   claim if t > 0 {
     cascade.after(input[..t]).has_counted_at_most(t, input[t - 1])
   }

@@ -24,7 +24,7 @@ proof fn lead_follows(settings: Settings, trace: [i16], t: Int) {
 }
 
 internal spec fn State.is_new(self, supplied: Cascade<4>, settings: Settings) -> Bool {
-  @tracker == Tracker { lead: Lead.new(settings), cascade: supplied.uncounted() }
+  @tracker == Tracker { lead: Lead.new(settings), cascade: NeverCleared(supplied) }
     and @totals == ExactTotals { lost: 0, settling: 0, clipped: 0, good: 0, dropouts: 0 }
 }
 
@@ -41,13 +41,13 @@ proof fn tracker_follows(
   spec now = start.after(trace[..t])
   spec first = t - healthy_before(settings, trace, t)
   claim now.tracker.lead == Lead.new(settings).after(trace[..t])
-  claim now.tracker.cascade.taps == supplied.taps and not now.tracker.is_turned_over
+  claim now.tracker.cascade.inner.taps == supplied.taps and not now.tracker.is_turned_over
   claim now.totals.dropouts == dropouts_before(settings, trace, t)
 
   // The rules' filter only counts samples of the lead's equal run, so it's never cleared.
   claim if first + 50 <= t {
     counting = supplied.resting_on(baseline(trace, first)).after(trace[first + 50..t])
-    now.tracker.cascade == counting.uncounted()
+    now.tracker.cascade == NeverCleared(counting)
       and counting.has_counted_at_most(now.tracker.lead.equal_run, now.tracker.lead.last)
   }
 

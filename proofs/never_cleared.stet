@@ -11,7 +11,7 @@ proof fn sums_ignore_count<n>(filter: Cascade<n>, sample: i16, k: Int) {
   require 0 <= k < n
   decreases k
   claim every j in 0..k + 1 {
-    filter.uncounted().sum_at(sample, j) == filter.sum_at(sample, j)
+    NeverCleared(filter).inner.sum_at(sample, j) == filter.sum_at(sample, j)
   }
 
   if k > 0 { sums_ignore_count(filter, sample, k - 1) }
@@ -19,8 +19,10 @@ proof fn sums_ignore_count<n>(filter: Cascade<n>, sample: i16, k: Int) {
 
 internal proof fn step_ignores_count<n>(filter: Cascade<n>, sample: i16) {
   require not filter.is_cleared_at(sample)
-  claim filter.uncounted().stepped(sample).0.uncounted() == filter.stepped(sample).0.uncounted()
-  claim filter.uncounted().stepped(sample).1 == filter.stepped(sample).1
+
+  spec dropped = NeverCleared(filter).inner
+  claim NeverCleared(dropped.stepped(sample).0) == NeverCleared(filter.stepped(sample).0)
+  claim dropped.stepped(sample).1 == filter.stepped(sample).1
 
   sums_ignore_count(filter, sample, n - 1)
 }
@@ -29,10 +31,10 @@ proof fn ignores_count<n>(filter: Cascade<n>, input: [i16], t: Int) {
   require 0 <= t <= input.size, filter.quiet_samples + t < samples_before_clearing
   decreases t
 
-  spec dropped = filter.uncounted()
+  spec dropped = NeverCleared(filter).inner
   claim filter.after(input[..t]).quiet_samples <= filter.quiet_samples + t
   claim dropped.after(input[..t]).quiet_samples <= t
-  claim dropped.after(input[..t]).uncounted() == filter.after(input[..t]).uncounted()
+  claim NeverCleared(dropped.after(input[..t])) == NeverCleared(filter.after(input[..t]))
   claim dropped.clipped_in(input[..t]) == filter.clipped_in(input[..t])
   claim every i in 0..t { dropped.output_at(input, i) == filter.output_at(input, i) }
 
