@@ -10,6 +10,8 @@ pub const unity = 1 << coefficient_bits
 // Inside the cascade a sample has 12 bits below one count, which keep rounding out of sight. The 4
 // that are left above full scale let it overshoot without saturating a section.
 pub const fraction_bits = 12
+
+// This is for code. Claims write README.md's figure of 4096, so that they check this too.
 pub const one_count = 1 << fraction_bits
 
 pub const lowest_level = -(1 << 31)

@@ -61,6 +61,8 @@ pub inline fn Cascade.step<n>(edit self, sample: i16) -> Output {
   claim never allocates
   claim never panics
 
+  // These claims write README.md's figures, such as 4096, where the code has a constant such as
+  // `one_count`. That's on purpose: a slip in a constant would otherwise change both.
   spec start = old self
   spec is_quiet = start.is_quiet_at(sample)
   spec is_cleared = start.is_cleared_at(sample)
@@ -81,7 +83,7 @@ pub inline fn Cascade.step<n>(edit self, sample: i16) -> Output {
   claim result.sample == to_output(@sections[n - 1].outputs.last).sample
 
   // A filter at rest stays there until its input changes.
-  claim if (old self).is_at_rest() and Int(sample) * one_count == old @inputs.last {
+  claim if (old self).is_at_rest() and Int(sample) * 4096 == old @inputs.last {
     @is_at_rest() and @inputs == old @inputs and result == Output { sample: 0, is_clipped: false }
   }
 
@@ -100,7 +102,7 @@ pub inline fn Cascade.step<n>(edit self, sample: i16) -> Output {
   }
 
   // A live trace is seldom this small, so it only pays for this one test.
-  if is_negligible(level) { @settle() } else { @quiet_samples = 0 }
+  if is_negligible(level) { @count_toward_clearing() } else { @quiet_samples = 0 }
 
   output = to_output(level)
   Output { ..output, is_clipped: output.is_clipped or is_saturated }

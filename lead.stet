@@ -5,6 +5,8 @@ must only panic explicitly
 
 part proofs/healthy
 
+import ./heart_filter { stride }
+
 // A sample is bad if it's at or beyond a rail, or further than the largest jump from the one
 // before.
 pub data Settings { low_rail: Int = -32768, high_rail: Int = 32767, largest_jump: Int = 8000 }
@@ -17,8 +19,9 @@ pub const stuck_samples = 250
 pub const waiting_samples = 50
 pub const settled_samples = waiting_samples + 500
 
-// No block is long enough to hide a stuck run in its middle.
-pub const longest_block = stuck_samples
+// A watched filter's block can't be long enough to hide a stuck run in its middle. It also has to
+// fit in a stride, which is the most that its cascade takes at once.
+pub const longest_watched_block = min(stuck_samples, stride)
 
 // Each run is only counted as far as it matters. There's no `last` sample while `equal_run` is 0.
 type EqualRun = Int where 0 <= it <= stuck_samples
@@ -62,7 +65,7 @@ pub inline fn Lead.next(self, sample: i16) -> Lead {
 
 // The lead once it has given all of a block, or none if one of those samples is bad.
 pub simd fn Lead.after_healthy(self, block: [i16]) -> Lead? {
-  require not @is_waiting(), 0 < block.size <= longest_block
+  require not @is_waiting(), 0 < block.size <= longest_watched_block
   claim if result is some(end) { @is_healthy_through(block) and end == @after(block) }
 
   first = block[0]
@@ -96,7 +99,11 @@ pub simd fn Lead.after_healthy(self, block: [i16]) -> Lead? {
 // The most samples that the next block can have. It has to end where a wait or a settling would.
 pub fn Lead.block_room(self) -> Size {
   if @is_waiting() { return waiting_samples - @healthy_run }
-  if @is_settled() { longest_block } else { min(settled_samples - @healthy_run, longest_block) }
+  if @is_settled() {
+    longest_watched_block
+  } else {
+    min(settled_samples - @healthy_run, longest_watched_block)
+  }
 }
 
 pub fn Lead.is_waiting(self) -> Bool { @healthy_run < waiting_samples }

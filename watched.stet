@@ -8,7 +8,7 @@ must only panic explicitly
 part proofs/watched_chunks, proofs/watched_rules
 
 import ./heart_filter { Cascade, Mains, NeverCleared }
-import ./lead { Lead, longest_block }
+import ./lead { Lead, longest_watched_block }
 
 pub type Settings = lead.Settings
 
@@ -84,14 +84,14 @@ pub fn Filter.process(edit self, edit samples: [i16]) {
   spec input = old samples
   claim start.has_filtered(input, samples, input.size, @state())
 
-  var marks = [Mark.lost; longest_block], at: Size = 0
+  var marks = [Mark.lost; longest_watched_block], at: Size = 0
   while at < samples.size {
     decreases samples.size - at
 
     // The filter has seen just the samples before `at`.
     invariant start.has_filtered(input, samples, at, @state())
 
-    end = min(at + longest_block, samples.size)
+    end = min(at + longest_watched_block, samples.size)
     proof carries_on(start, input, at, end)
     @process_and_mark(edit samples[at..end], edit marks[..end - at])
     at = end
@@ -135,7 +135,7 @@ fn Filter.process_block(edit self, edit samples: [i16], edit marks: [Mark]) {
   claim start.has_marked(input, marks, input.size)
 
   mark = unclipped_mark(@tracker.lead)
-  if @tracker.process_healthy(edit samples) {
+  if @tracker.process_at_once(edit samples) {
     proof block_agrees(start, input, input.size)
     marks.fill(mark)
     @totals.add(mark, samples.size)
@@ -154,8 +154,8 @@ fn Filter.process_block(edit self, edit samples: [i16], edit marks: [Mark]) {
 
 // Gives a whole block to the cascade. That can't say which samples it clipped, so if any is clipped
 // or lost, this changes nothing and returns false.
-fn Tracker.process_healthy(edit self, edit samples: [i16]) -> Bool {
-  require 0 < samples.size <= longest_block
+fn Tracker.process_at_once(edit self, edit samples: [i16]) -> Bool {
+  require 0 < samples.size <= longest_watched_block
   spec start = old self
   spec input = old samples
   claim if result {
@@ -173,7 +173,7 @@ fn Tracker.process_healthy(edit self, edit samples: [i16]) -> Bool {
   if @lead.is_waiting() { return false }
   next_lead = @lead.after_healthy(samples) else return false
 
-  var cascade = copy @cascade, buffer = [i16(0); longest_block]
+  var cascade = copy @cascade, buffer = [i16(0); longest_watched_block]
   edit output = buffer[..samples.size]
   output.copy_from(samples)
   if cascade.process(edit output) > 0 { return false }

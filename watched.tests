@@ -167,6 +167,6 @@ test "a healthy trace goes to the cascade in whole blocks, even while it settles
   filter.process(edit trace[..50])
   for at in 50..trace.size by 250 {
     expect filter.tracker.lead.block_room() == 250
-    expect filter.tracker.process_healthy(edit trace[at..at + 250])
+    expect filter.tracker.process_at_once(edit trace[at..at + 250])
   }
 }

@@ -5,7 +5,7 @@ part of heart_filter
 
 // `process` works in blocks, which are made of strides. One stride is too short to hold a whole
 // wait for clearing.
-const stride = 256
+internal const stride = 256
 const longest_block = 8 * stride
 
 fn Cascade.process_in_blocks<n, room>(edit self, edit samples: [i16]) -> Size {

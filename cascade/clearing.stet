@@ -11,7 +11,7 @@ internal const samples_before_clearing = 500
 type QuietSamples = Int where 0 <= it < samples_before_clearing
 
 // Error feedback can keep a tiny oscillation going forever. This is the rule that ends it.
-fn Cascade.settle<n>(edit self) {
+fn Cascade.count_toward_clearing<n>(edit self) {
   if not (@is_silent() and @sections.all(section => is_negligible(section.outputs.last))) {
     @quiet_samples = 0
   } else if @quiet_samples + 1 < samples_before_clearing {

@@ -1,4 +1,5 @@
-// The terms in which the claims say what a cascade does. None of this runs.
+// The terms in which the claims say what a cascade does. None of this runs. Like the claims,
+// they write README.md's figures and not the code's constants, so that they check those too.
 
 part of heart_filter
 

@@ -42,9 +42,9 @@ proof fn step_agrees<n>(filter: Cascade<n>, block: Block, t: Int) {
   spec next = filter.stepped(sample).0
   claim next.is_at(block, t + 1)
   claim filter.stepped(sample).1 == to_output(block.level(n - 1, t + 1))
-  claim Int(sample) * one_count == next.inputs.last
+  claim Int(sample) * 4096 == next.inputs.last
   claim next.quiet_samples
-    <= if Int(sample) * one_count == filter.inputs.last { filter.quiet_samples + 1 } else { 0 }
+    <= if Int(sample) * 4096 == filter.inputs.last { filter.quiet_samples + 1 } else { 0 }
   claim next.quiet_samples == 0 or every k in 0..n { is_negligible(next.sections[k].outputs.last) }
 
   prove every k in 0..n {
@@ -67,7 +67,7 @@ proof fn steps_agree<n>(start: Cascade<n>, input: [i16], t: Int) {
 
   claim filter.is_at(block, t)
   claim filter.quiet_samples <= if t == 0 { 0 } else { (t - 1) % stride + 1 }
-  claim if t > 0 { filter.inputs.last == Int(input[t - 1]) * one_count }
+  claim if t > 0 { filter.inputs.last == Int(input[t - 1]) * 4096 }
   claim if t > 0 {
     start.output_at(input, t - 1) == to_output(block.level(n - 1, t))
   }
@@ -102,8 +102,8 @@ proof fn lanes_agree<n>(start: Cascade<n>, input: [i16], levels: [i32], sections
 
   claim end.taps == start.taps and end.sections == sections
   claim end.quiet_samples == 0 or every k in 0..n { is_negligible(sections[k].outputs.last) }
-  claim end.inputs.last == Int(input[size - 1]) * one_count
-  claim end.inputs.before_last == Int(input[size - 2]) * one_count
+  claim end.inputs.last == Int(input[size - 1]) * 4096
+  claim end.inputs.before_last == Int(input[size - 2]) * 4096
   claim every i in 0..size { start.output_at(input, i) == to_output(levels[i]) }
   claim start.clipped_in(input) == levels.count(level => to_output(level).is_clipped)
 

@@ -6,7 +6,7 @@ part of lead
 proof fn stays_healthy(start: Lead, block: [i16], carried: Int, trailing: Int, t: Int) {
   spec size = block.size
 
-  require not start.is_waiting(), 0 < size <= longest_block, 0 <= t <= size
+  require not start.is_waiting(), 0 < size <= longest_watched_block, 0 <= t <= size
   require not start.is_bad(block[0])
   require every i in 0..size {
     start.settings.low_rail < block[i] < start.settings.high_rail

@@ -71,7 +71,7 @@ spec fn Lanes.lane<n, width>(self, lane: Int) -> Lane {
 spec fn Lanes.input<n, width>(self, lane: Int, sample: i16) -> Int {
   require 0 <= lane < n
 
-  if lane == n - 1 { raw_output(Int(sample) * one_count * unity) } else { Int(@y3[lane + 1]) }
+  if lane == n - 1 { raw_output(Int(sample) * 4096 * unity) } else { Int(@y3[lane + 1]) }
 }
 
 spec fn Lane.next_sum(self, x0: Int) -> Int { @taps.products(x0, @x1, @x2, @y1, @y2) + @remainder }

@@ -4,7 +4,7 @@ part of heart_filter
 
 // Whether the filter has counted at most `run` quiet samples, and any that it has were `held`.
 internal spec fn Cascade.has_counted_at_most<n>(self, run: Int, held: i16) -> Bool {
-  @quiet_samples <= run and (@quiet_samples == 0 or @inputs.last == Int(held) * one_count)
+  @quiet_samples <= run and (@quiet_samples == 0 or @inputs.last == Int(held) * 4096)
 }
 
 proof fn sums_ignore_count<n>(filter: Cascade<n>, sample: i16, k: Int) {

@@ -4,8 +4,7 @@ part of heart_filter
 
 // At rest, each step only counts one more quiet sample.
 proof fn rests<n>(filter: Cascade<n>, held: [i16]) {
-  require filter.is_at_rest(),
-    every sample in held { Int(sample) * one_count == filter.inputs.last }
+  require filter.is_at_rest(), every sample in held { Int(sample) * 4096 == filter.inputs.last }
   decreases held.size
 
   spec quiet_samples = (filter.quiet_samples + held.size) % samples_before_clearing

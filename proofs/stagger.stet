@@ -25,7 +25,7 @@ pub spec fn Block.sum(self, k: Int, t: Int) -> Int {
 
   if k == -1 {
     if t < 0 { return @inputs.before_last * unity }
-    return if t == 0 { @inputs.last * unity } else { Int(@sample(t - 1)) * one_count * unity }
+    return if t == 0 { @inputs.last * unity } else { Int(@sample(t - 1)) * 4096 * unity }
   }
 
   section = @sections[k]
@@ -93,7 +93,7 @@ pub proof fn block_starts(block: Block) {
 
 pub proof fn input_level(block: Block, at: Int) {
   require 0 <= at < block.samples.size
-  claim block.level(-1, at + 1) == Int(block.samples[at]) * one_count
+  claim block.level(-1, at + 1) == Int(block.samples[at]) * 4096
 }
 
 pub proof fn section_steps(block: Block, k: Int, t: Int) {
