@@ -151,17 +151,12 @@ internal inline fn Cascade.process_singly<n>(edit self, edit samples: [i16]) -> 
 
   spec start = old self
   spec input = old samples
-  claim identical(self, start.after(input))
-  claim every i in 0..input.size { samples[i] == start.output_at(input, i).sample }
-  claim result == start.clipped_in(input)
-  claim result <= samples.size
+  claim start.filters(input, samples, result, self)
 
   var clipped: Size = 0
   for at, edit sample in samples {
     // The filter has seen just the samples before this one.
-    invariant identical(self, start.after(input[..at]))
-    invariant every i in 0..at { samples[i] == start.output_at(input, i).sample }
-    invariant clipped == start.clipped_in(input[..at])
+    invariant start.has_filtered(input, samples, at, clipped, self)
 
     output = @step(sample)
     sample = output.sample

@@ -53,11 +53,7 @@ fn cutting_changes_nothing<n>(filter: Cascade<n>, trace: [i16], cut: Size) -> Pr
   first_clipped = fed_chunks.process(edit first)
   second_clipped = fed_chunks.process(edit second)
 
-  prove every i in 0..second.size { second[i] == whole[cut + i] } by {
-    heart_filter.resumes(filter, trace, cut, cut + i)
-  }
-
-  proof heart_filter.resumes(filter, trace, cut, trace.size)
+  proof heart_filter.carries_on(filter, trace, cut, trace.size)
   proof_only(
     first + second == whole
       and first_clipped + second_clipped == clipped

@@ -20,12 +20,12 @@ fn Cascade.process_in_blocks<n, room>(edit self, edit samples: [i16]) -> Size {
   var levels = [i32(0); room], clipped: Size = 0, at: Size = 0
   while at < samples.size {
     decreases samples.size - at
-    invariant start.is_partway(input, samples, at, clipped, self)
+    invariant start.has_filtered(input, samples, at, clipped, self)
 
     spec rest_start = at
     at += @rest_through(edit samples[at..])
     proof carries_on(start, input, rest_start, at)
-    prove start.is_partway(input, samples, at, clipped, self)
+    prove start.has_filtered(input, samples, at, clipped, self)
 
     size = block_size(samples[at..min(at + room, samples.size)])
     proof carries_on(start, input, at, at + size)

@@ -87,6 +87,23 @@ pub spec fn Cascade.filters<n>(
     and identical(end, @after(input))
 }
 
+// Whether `samples` is the input with its first `done` samples filtered, and those clip this many
+// and leave it as `now`.
+spec fn Cascade.has_filtered<n>(
+  self,
+  input: [i16],
+  samples: [i16],
+  done: Int,
+  clipped: Int,
+  now: Cascade<n>,
+) -> Bool {
+  0 <= done <= input.size == samples.size
+    and (every i in 0..done { samples[i] == @output_at(input, i).sample })
+    and (every i in done..input.size { samples[i] == input[i] })
+    and clipped == @clipped_in(input[..done])
+    and identical(now, @after(input[..done]))
+}
+
 // Whether a `Cascade` gives this output and clips this many samples, and is then `end` but for its
 // count of quiet samples.
 spec fn NeverCleared.filters<n>(
